@@ -1,0 +1,59 @@
+// The grid of population and built-up land. Land that it doesn't list is empty.
+import ./units { Percent, Position }
+
+// The length of a cell's side, in meters.
+pub type CellSize = Int where 1 <= it <= 1_000_000_000
+
+pub data Cell {
+  corner: Position,  // The south-west corner.
+  population: u32,
+  built_up: Percent,
+  gap: Text? = none,  // What interrupts the built-up land here, such as "river".
+}
+
+pub type GridError = repeated(Position) | misaligned(Position, Position)
+
+pub GridError is Shown {
+  fn text(self) -> Text {
+    match self {
+      :repeated(corner) => "the cell at {corner} is listed twice"
+      :misaligned(a, b) => "the cells at {a} and {b} aren't a whole number of cells apart"
+    }
+  }
+}
+
+// The cells are kept in rows from south to north, each from west to east, so nothing that reads a
+// Grid can depend on the order of the input. Other modules refer to a cell by its index here.
+pub type Grid { pub readonly cell_size: CellSize, pub readonly cells: List<Cell> }
+
+pub fn Grid.new(cell_size: CellSize, take cells: List<Cell>) -> Grid {
+  cells.sort_with(comes_before)
+  for at in 1..cells.size {
+    corner = cells[at].corner
+    if not comes_before(cells[at - 1], cells[at]) { fail GridError.repeated(corner) }
+    if not are_aligned(cells[0].corner, corner, cell_size) {
+      fail GridError.misaligned(cells[0].corner, corner)
+    }
+  }
+
+  Grid { cell_size, cells }
+}
+
+fn comes_before(a: Cell, b: Cell) -> Bool { a.is_before(b.corner.x, b.corner.y) }
+
+fn Cell.is_before(self, x: Int, y: Int) -> Bool {
+  @corner.y < y or (@corner.y == y and @corner.x < x)
+}
+
+fn are_aligned(a: Position, b: Position, cell_size: CellSize) -> Bool {
+  (a.x - b.x) % cell_size == 0 and (a.y - b.y) % cell_size == 0
+}
+
+// Returns the index of the cell that has this corner.
+pub fn Grid.find(self, x: Int, y: Int) -> Size? {
+  at = @cells.partition_point(cell => cell.is_before(x, y))
+  corner = (try @cells.get(at)).corner
+  if corner.x == x and corner.y == y { at } else { none }
+}
+
+pub fn Grid.population(self) -> Int { @cells.sum(cell => Int(cell.population)) }
