@@ -1,0 +1,48 @@
+// Helpers that let a test draw its input.
+import ./grid { Cell, Grid }
+import ./thresholds { Thresholds }
+import ./units { Position }
+
+pub fn usual_thresholds() -> Thresholds {
+  Thresholds {
+    built_up_percent: 50,
+    gap_meters: Map.of_pairs([("river", 200), ("railway", 100)]),
+    center_density: 10_000,
+    center_population: 200,
+    urban_percent: 50,
+    urban_farm_percent: 30,
+    fringe_percent: 20,
+    standalone_population: 300,
+    standalone_farm_percent: 10,
+  }
+}
+
+// Each character is a cell of 100 meters, and the last row begins at (0, 0).
+//
+//     C  dense, with 100 residents        ~  river
+//     #  built-up, with 10 residents      =  railway
+//     _  built-up, with no residents      ^  ridge, which may not be bridged
+//     .  farmland, with 10 residents      A space isn't listed.
+pub fn sketch_cells(rows: [Str]) -> List<Cell> {
+  var cells = List<Cell>()
+  for row_number, row in rows {
+    for column, symbol in row.bytes {
+      corner = Position { x: column * 100, y: (rows.size - 1 - row_number) * 100 }
+      cells.push(match symbol {
+        'C' => Cell { corner, population: 100, built_up: 90 }
+        '#' => Cell { corner, population: 10, built_up: 50 }
+        '_' => Cell { corner, population: 0, built_up: 70 }
+        '.' => Cell { corner, population: 10, built_up: 49.999999 }
+        '~' => Cell { corner, population: 0, built_up: 0, gap: "river" }
+        '=' => Cell { corner, population: 0, built_up: 0, gap: "railway" }
+        '^' => Cell { corner, population: 0, built_up: 0, gap: "ridge" }
+        ' ' => continue
+        else => panic("that symbol has no meaning")
+      })
+    }
+  }
+
+  cells
+}
+
+pub fn sketch(rows: [Str]) -> Grid { Grid.new(100, sketch_cells(rows)) }
