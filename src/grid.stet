@@ -49,9 +49,14 @@ fn are_aligned(a: Position, b: Position, cell_size: CellSize) -> Bool {
   (a.x - b.x) % cell_size == 0 and (a.y - b.y) % cell_size == 0
 }
 
+// Returns the index of the first cell that is at this corner or comes after it in the grid's order.
+pub fn Grid.seek(self, x: Int, y: Int) -> Size {
+  @cells.partition_point(cell => cell.is_before(x, y))
+}
+
 // Returns the index of the cell that has this corner.
 pub fn Grid.find(self, x: Int, y: Int) -> Size? {
-  at = @cells.partition_point(cell => cell.is_before(x, y))
+  at = @seek(x, y)
   corner = (try @cells.get(at)).corner
   if corner.x == x and corner.y == y { at } else { none }
 }
