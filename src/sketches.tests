@@ -1,7 +1,9 @@
 // Helpers that let a test draw its input.
 import ./grid { Cell, Grid }
+import ./polygons { Point, Polygon }
 import ./thresholds { Thresholds }
-import ./units { Position }
+import ./units { Percent, Position }
+import ./villages { Village }
 
 pub fn usual_thresholds() -> Thresholds {
   Thresholds {
@@ -46,3 +48,13 @@ pub fn sketch_cells(rows: [Str]) -> List<Cell> {
 }
 
 pub fn sketch(rows: [Str]) -> Grid { Grid.new(100, sketch_cells(rows)) }
+
+// A polygon that covers a sketch's columns from `west` up to, but not including, `east`.
+pub fn columns(west: Int, east: Int) -> Polygon {
+  corners = [(west, 0), (east, 0), (east, 100), (west, 100)]
+  Polygon { rings: [corners.map(((x, y)) => Point { x: x * 100_000, y: y * 100_000 })] }
+}
+
+pub fn strip(id: Str, west: Int, east: Int, farm_percent: Percent = 20) -> Village {
+  Village { id, name: id.upper_ascii(), farm_percent, boundary: [columns(west, east)] }
+}

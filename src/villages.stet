@@ -1,0 +1,59 @@
+// The villages, and which of them each cell belongs to.
+import ./grid { Grid }
+import ./polygons { Polygon }
+import ./units { Percent, Position }
+
+pub data Village {
+  id: Text,  // This identifies the village from year to year.
+  name: Text,
+  farm_percent: Percent,  // The share of its workers who farm.
+  boundary: List<Polygon>,
+}
+
+pub type VillageError = repeated(Text) | overlap(Text, Text, Position)
+
+pub VillageError is Shown {
+  fn text(self) -> Text {
+    match self {
+      :repeated(id) => "village {id} is listed twice"
+      :overlap(a, b, corner) => "villages {a} and {b} both cover the cell at {corner}"
+    }
+  }
+}
+
+// The villages are kept in the order of their ids, so nothing that reads them can depend on the
+// order of the input. Other modules refer to a village by its index here.
+pub type Villages { pub readonly all: List<Village> }
+
+pub fn Villages.new(take all: List<Village>) -> Villages {
+  all.sort_with(comes_before)
+  for at in 1..all.size {
+    if not comes_before(all[at - 1], all[at]) { fail VillageError.repeated(all[at].id) }
+  }
+
+  Villages { all }
+}
+
+fn comes_before(a: Village, b: Village) -> Bool { a.id < b.id }
+
+pub fn Villages.find(self, id: Str) -> Size? {
+  at = @all.partition_point(village => village.id < id)
+  if @all.get(at)?.id == id { at } else { none }
+}
+
+// Returns the village of each cell, or none for a cell that is outside them all. An overlap is
+// refused, since any choice between the two villages would be a guess.
+pub fn Villages.owners(self, grid: Grid) -> List<Size?> {
+  var owners = List<Size?>.filled(grid.cells.size, none)
+  for index, village in @all {
+    for at in village.boundary.flat_map(polygon => polygon.cells(grid)) {
+      if owners[at] is some(other) and other != index {
+        fail VillageError.overlap(@all[other].id, village.id, grid.cells[at].corner)
+      }
+
+      owners[at] = index
+    }
+  }
+
+  owners
+}
