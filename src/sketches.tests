@@ -1,9 +1,10 @@
 // Helpers that let a test draw its input.
+import ./census { Survey }
 import ./grid { Cell, Grid }
 import ./polygons { Point, Polygon }
 import ./thresholds { Thresholds }
 import ./units { Percent, Position }
-import ./villages { Village }
+import ./villages { Village, Villages }
 
 pub fn usual_thresholds() -> Thresholds {
   Thresholds {
@@ -57,4 +58,8 @@ pub fn columns(west: Int, east: Int) -> Polygon {
 
 pub fn strip(id: Str, west: Int, east: Int, farm_percent: Percent = 20) -> Village {
   Village { id, name: id.upper_ascii(), farm_percent, boundary: [columns(west, east)] }
+}
+
+pub fn survey(rows: [Str], take villages: List<Village>) -> Survey {
+  Survey { grid: sketch(rows), villages: Villages.new(villages), thresholds: usual_thresholds() }
 }

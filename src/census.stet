@@ -1,0 +1,103 @@
+// The library's main call: `classify` labels every village in one year's survey.
+import ./grid { Grid }
+import ./labels { Headcount, Label, Reason }
+import ./settlements { Chain, Settlements }
+import ./thresholds { Thresholds }
+import ./units { Position }
+import ./villages { Villages }
+
+pub data Survey { grid: Grid, villages: Villages, thresholds: Thresholds }
+
+// A cell has residents, but no village covers it.
+pub data Unclaimed { corner: Position }
+
+pub Unclaimed is Shown {
+  fn text(self) -> Text {
+    "the cell at {@corner} has residents, but is outside every village"
+  }
+}
+
+// `nearest` is the village's inhabited cell that is the fewest links from a center.
+type Tally { count: Headcount = Headcount {}, nearest: Size? = none }
+
+// `owners` has an item for each cell of the grid, and `tallies` has one for each village. The
+// methods take a village's index in `villages.all`.
+pub type Census {
+  pub readonly settlements: Settlements,
+  pub readonly villages: Villages,
+  pub readonly owners: List<Size?>,
+  tallies: List<Tally>,
+}
+
+pub fn classify(take survey: Survey) -> Census {
+  Survey { grid, villages, thresholds } = take survey
+  owners = villages.owners(grid)
+  grown = settlements.grow(grid, thresholds)
+  tallies = count_residents(grown, owners, villages.all.size)
+  Census { settlements: grown, villages, owners, tallies }
+}
+
+fn count_residents(grown: Settlements, owners: [Size?], village_count: Size) -> List<Tally> {
+  var tallies = List.filled(village_count, Tally {})
+  for at, cell in grown.grid.cells {
+    if cell.population == 0 { continue }
+    village = owners[at] else fail Unclaimed { corner: cell.corner }
+    tallies[village].add(grown, at)
+  }
+
+  tallies
+}
+
+fn Tally.add(edit self, grown: Settlements, cell: Size) {
+  population = grown.grid.cells[cell].population
+  @count.residents += population
+  distance = grown.distance(cell) else return
+  @count.connected += population
+  if @nearest is some(best) and grown.distance(best) is some(least) and least <= distance { return }
+  @nearest = cell
+}
+
+pub fn Census.count(self, village: Size) -> Headcount {
+  require village < @villages.all.size
+
+  @tallies[village].count
+}
+
+pub fn Census.reason(self, village: Size) -> Reason {
+  require village < @villages.all.size
+
+  labels.decide(@count(village), @villages.all[village].farm_percent, @settlements.thresholds)
+}
+
+pub fn Census.label(self, village: Size) -> Label { @reason(village).label }
+
+// Returns the shortest chain from a center to a cell in which the village has residents, or none if
+// none of them live inside a settlement.
+pub fn Census.chain(self, village: Size) -> Chain? {
+  require village < @villages.all.size
+
+  @settlements.chain_to(try @tallies[village].nearest)
+}
+
+pub data Total { villages: Size = 0, residents: Size = 0 }
+pub data Totals { urban: Total = Total {}, fringe: Total = Total {}, rural: Total = Total {} }
+
+pub fn Totals.of(self, label: Label) -> edit Total {
+  match label {
+    :urban => @urban
+    :fringe => @fringe
+    :rural => @rural
+  }
+}
+
+// All of a village's residents count toward its class.
+pub fn Census.totals(self) -> Totals {
+  var totals = Totals {}
+  for village, tally in @tallies {
+    edit total = totals.of(@label(village))
+    total.villages += 1
+    total.residents += tally.count.residents
+  }
+
+  totals
+}
