@@ -1,4 +1,5 @@
 // The official thresholds. A value that is exactly on a threshold meets it.
+import json { Json }
 import ./grid { Cell, CellSize }
 import ./units { Percent }
 
@@ -15,6 +16,8 @@ pub data Thresholds {
   standalone_population: u32,  // The fewest residents of a village that is urban by itself.
   standalone_farm_percent: Percent,  // The greatest farm share of such a village.
 } where fringe_percent <= urban_percent, "fringe_percent is above urban_percent"
+
+pub Thresholds is Json
 
 pub fn Thresholds.is_built_up(self, cell: Cell) -> Bool { cell.built_up >= @built_up_percent }
 

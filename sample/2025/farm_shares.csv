@@ -1,0 +1,8 @@
+id,farm_percent
+101,4
+102,18.5
+103,25
+104,42
+105,71
+106,6
+107,45

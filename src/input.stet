@@ -1,0 +1,83 @@
+// Builds a Survey from the text of one year's four files.
+import csv
+import json { Json }
+import ./census { Survey }
+import ./geojson { Feature }
+import ./grid { Cell, CellSize, Grid }
+import ./thresholds { Thresholds }
+import ./units { Meters, Percent, Position }
+import ./villages { Village, Villages }
+
+pub table File | file_name: Str {
+  settings     | "settings.json"
+  grid         | "grid.csv"
+  boundaries   | "boundaries.geojson"
+  farm_shares  | "farm_shares.csv"
+}
+
+pub data Texts { settings: Text, grid: Text, boundaries: Text, farm_shares: Text }
+pub data InputError { file: File, message: Text }
+
+data Settings { cell_size: CellSize, thresholds: Thresholds }
+data GridRow { x: Meters, y: Meters, population: u32, built_up_percent: Percent, gap: Text? }
+data FarmRow { id: Text, farm_percent: Percent }
+
+Settings is Json
+GridRow is csv.Csv
+FarmRow is csv.Csv
+
+const trimmed = csv.RecordOptions { trim_cells: true }
+
+pub fn parse(texts: Texts) -> Survey {
+  settings = in_file(:settings, () => json.decode_strict<Settings>(texts.settings))
+  cells = in_file(:grid, () => csv.decode<GridRow>(texts.grid, ',', trimmed))
+    .map(row => row.cell(settings.thresholds))
+  features = in_file(:boundaries, () => geojson.parse(texts.boundaries))
+  farm_rows = in_file(:farm_shares, () => csv.decode<FarmRow>(texts.farm_shares, ',', trimmed))
+  Survey {
+    grid: in_file(:grid, () => Grid.new(settings.cell_size, cells)),
+    villages: join(features, farm_rows),
+    thresholds: settings.thresholds,
+  }
+}
+
+fn in_file<T, E: Shown>(file: File, read: fn() -> T fails E) -> T {
+  read() catch e { fail InputError { file, message: "{e}" } }
+}
+
+// A kind of gap that the settings don't name is refused, since a misspelled river would otherwise
+// cut villages off without a word.
+fn GridRow.cell(self, thresholds: Thresholds) -> Cell {
+  corner = Position { x: @x, y: @y }
+  if @gap is some(kind) and not thresholds.gap_meters.has(kind) {
+    message = "gap_meters doesn't list \"{kind}\", the gap at {corner}. Give it 0 to forbid it"
+    fail InputError { file: :settings, message }
+  }
+
+  Cell { corner, population: @population, built_up: @built_up_percent, gap: @gap }
+}
+
+// Each village must have exactly one boundary and one farm share.
+fn join(features: [Feature], farm_rows: [FarmRow]) -> Villages {
+  var shares = Map<Text, Percent>()
+  for row in farm_rows {
+    if shares.has(row.id) {
+      fail InputError { file: :farm_shares, message: "village {row.id} is listed twice" }
+    }
+
+    shares[row.id] = row.farm_percent
+  }
+
+  all = features.map(feature => {
+    farm_percent = shares.get(feature.id)
+      else fail InputError { file: :farm_shares, message: "village {feature.id} is missing" }
+    Village { id: feature.id, name: feature.name, farm_percent, boundary: feature.boundary }
+  })
+
+  joined = in_file(:boundaries, () => Villages.new(all))
+  if farm_rows.first_where(row => joined.find(row.id) is none) is some(row) {
+    fail InputError { file: :boundaries, message: "village {row.id} is missing" }
+  }
+
+  joined
+}

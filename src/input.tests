@@ -1,0 +1,60 @@
+import ./sample
+
+// Replaces some text in one of the sample's files, and returns the complaint.
+fn complaint(file: File, from: Str, to: Str) -> Text {
+  var texts = sample.texts()
+  edit text = match file {
+    :settings => texts.settings
+    :grid => texts.grid
+    :boundaries => texts.boundaries
+    :farm_shares => texts.farm_shares
+  }
+
+  text = text.replace(from, to)
+  _ = parse(texts) catch e { return "{e.file.file_name}: {e.message}" }
+  "accepted"
+}
+
+test "the sample is read" {
+  survey = parse(sample.texts())
+  expect survey.grid.cell_size == 100 and survey.grid.population() == 3190
+  expect survey.grid.cells[3].gap == "river" and survey.grid.cells[0].gap is none
+  expect survey.villages.all[1].name == "Eastbank" and survey.villages.all[1].farm_percent == 18.5
+  expect survey.thresholds.gap_meters.get("river") == 200
+}
+
+test "CR LF, and spaces around a value, are accepted" {
+  expect complaint(each(File.grid, File.farm_shares), "\n", " \r\n") == "accepted"
+}
+
+test "a mistake in the grid is refused" {
+  expect complaint(:grid, ",400,", ",-4,")
+    == "grid.csv: population: must be from 0 to 4294967295, on line 15"
+  expect complaint(:grid, ",90,", ",101,")
+    == "grid.csv: built_up_percent: must be 0 to 100, on line 15"
+  expect complaint(:grid, ",gap", ",gaps").starts_with("grid.csv: gap: there's no column")
+  expect complaint(:grid, "500100,", "500000,")
+    == "grid.csv: the cell at (500000, 3400000) is listed twice"
+}
+
+test "a kind of gap that the settings don't name is refused" {
+  expect complaint(:grid, "river", "River")
+    .starts_with(`settings.json: gap_meters doesn't list "River", the gap at (500300, 3400000)`)
+}
+
+test "a mistake in the settings is refused" {
+  expect complaint(:settings, "urban_percent", "urban_share").ends_with("mean urban_percent?")
+  expect complaint(:settings, "railway", "river").ends_with("appears twice")
+  expect complaint(:settings, `"fringe_percent": 20`, `"fringe_percent": 61`)
+    == `settings.json: "thresholds": fringe_percent is above urban_percent`
+  expect complaint(:settings, `"cell_size": 100`, `"cell_size": 0`)
+    == `settings.json: "cell_size": must be 1 to 1000000000`
+}
+
+test "each village needs exactly one boundary and one farm share" {
+  expect complaint(:farm_shares, "102,", "101,") == "farm_shares.csv: village 101 is listed twice"
+  expect complaint(:farm_shares, "102,", "109,") == "farm_shares.csv: village 102 is missing"
+  expect complaint(:farm_shares, "102,", "109,5\n102,")
+    == "boundaries.geojson: village 109 is missing"
+  expect complaint(:boundaries, "102", "101") == "boundaries.geojson: village 101 is listed twice"
+}
