@@ -1,15 +1,18 @@
 import ./sample
 
+fn Texts.of(self, file: File) -> edit Text {
+  match file {
+    :settings => @settings
+    :grid => @grid
+    :boundaries => @boundaries
+    :farm_shares => @farm_shares
+  }
+}
+
 // Replaces some text in one of the sample's files, and returns the complaint.
 fn complaint(file: File, from: Str, to: Str) -> Text {
   var texts = sample.texts()
-  edit text = match file {
-    :settings => texts.settings
-    :grid => texts.grid
-    :boundaries => texts.boundaries
-    :farm_shares => texts.farm_shares
-  }
-
+  edit text = texts.of(file)
   text = text.replace(from, to)
   _ = parse(texts) catch e { return "{e.file.file_name}: {e.message}" }
   "accepted"
@@ -57,4 +60,22 @@ test "each village needs exactly one boundary and one farm share" {
   expect complaint(:farm_shares, "102,", "109,5\n102,")
     == "boundaries.geojson: village 109 is missing"
   expect complaint(:boundaries, "102", "101") == "boundaries.geojson: village 101 is listed twice"
+}
+
+// Changes one byte of one file, or truncates the file there.
+test "damaged input is refused or classified, and never crashes or hangs" (
+  file: File,
+  position: u16,
+  new_byte: u8?,
+) {
+  var texts = sample.texts()
+  edit text = texts.of(file)
+  var bytes = copy text.bytes
+  index = Int(position) % bytes.size
+  if new_byte is some(byte) { bytes[index] = byte } else { bytes.truncate(index) }
+  text = bytes.utf8_lossy()
+  classified = census.classify(parse(texts)) catch _ { return }
+  totals = classified.totals()
+  expect totals.urban.residents + totals.fringe.residents + totals.rural.residents
+    == classified.settlements.grid.population()
 }
