@@ -3,14 +3,16 @@ import cli
 import io
 import system
 import ./census { Census }
+import ./explanation
 import ./input { InputError, Texts }
 import ./tables
 
 // Labels villages as urban, fringe or rural. A year is a folder that holds settings.json, grid.csv,
 // boundaries.geojson and farm_shares.csv.
 type Command =
-  | classify(year: cli.File)  // list each village's label and reason
-  | totals(year: cli.File)    // add up the villages and residents in each class
+  | classify(year: cli.File)           // list each village's label and reason
+  | totals(year: cli.File)             // add up the villages and residents in each class
+  | explain(year: cli.File, id: Text)  // show why one village has its label, and its chain
 
 Command is cli.Cli
 
@@ -35,10 +37,16 @@ fn classify_year(year: cli.File) -> Census {
   census.classify(survey) catch e { fail Failure.refused("{year.setting()}: {e}") }
 }
 
+fn explain(classified: Census, id: Str) -> Text {
+  village = classified.villages.find(id) else fail Failure.refused("there's no village {id}")
+  explanation.explain(classified, village)
+}
+
 fn run(command: Command) {
   output = match command {
     :classify(year) => tables.village_labels(classify_year(year))
     :totals(year) => tables.class_totals(classify_year(year))
+    :explain(year, id) => explain(classify_year(year), id)
   }
 
   io.with_stdout(add => add(output)) catch e {

@@ -49,6 +49,28 @@ test "totals adds up each class" with scenarios {
   })
 }
 
+test "explain shows the measures and the chain" with scenarios {
+  with_sample(() => {
+    expect run_command("explain 2025 103") == prints("""
+      Willow Ford (103) is fringe: enough residents are connected to be fringe, but not urban.
+
+                  has       urban   urban by itself  fringe
+      residents   200               >= 700
+      connected   60 (30%)  >= 60%                   >= 20%
+      farm share  25%       <= 30%  <= 10%
+
+      Center: 1600 residents around (500000, 3400100), in Market Town (101)
+      Chain: Market Town (101) > Eastbank (102) > Willow Ford (103)
+        (500100, 3400100)  Market Town (101)  in the center
+        (500200, 3400100)  Market Town (101)
+        (500500, 3400100)  Eastbank (102)     across 200 m of river
+        (500600, 3400100)  Eastbank (102)
+        (500800, 3400100)  Willow Ford (103)  across 100 m of railway
+      """)
+    expect run_command("explain 2025 999") == complains(1, "there's no village 999")
+  })
+}
+
 test "a name can't run as a formula in a spreadsheet" with scenarios {
   with_sample(() => {
     write_file("2025/boundaries.geojson", sample.texts().boundaries.replace("Eastbank", "=A1"))

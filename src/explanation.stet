@@ -1,0 +1,96 @@
+// Explains one village's label in words, with the chain of neighbors behind it.
+import printf
+import unicode
+import ./census { Census }
+import ./grid { Grid }
+import ./labels { Reason }
+import ./links { Link }
+import ./settlements { Chain }
+import ./units { Percent }
+
+type TwoPlaces = Decimal(2)
+
+pub fn explain(census: Census, village: Size) -> Text {
+  require village < census.villages.all.size
+
+  reason = census.reason(village)
+  heading = "{village_name(census, village)} is {reason.label.name}: {sentence(reason)}."
+  chain = census.chain(village).map(found => describe_chain(census, found))
+    else "No chain leads from a qualifying center to any of its residents.\n"
+  "{heading}\n\n{describe_measures(census, village)}\n{chain}"
+}
+
+table sentence(reason: Reason) -> Str {
+  :no_residents          => "no inhabited cell has its midpoint in the village"
+  :connected             => "enough residents are connected, and few enough farm"
+  :standalone            => "it's large enough, and few enough farm, to need no connection"
+  :connected_but_farming => "enough residents are connected to be urban, but too many farm"
+  :partly_connected      => "enough residents are connected to be fringe, but not urban"
+  :barely_connected      => "too few residents are connected, and it isn't urban by itself"
+  :not_connected         => "no residents are connected, and it isn't urban by itself"
+}
+
+fn describe_measures(census: Census, village: Size) -> Text {
+  count = census.count(village)
+  limits = census.settlements.thresholds
+
+  // Rounding down keeps a share that just misses a threshold from seeming to meet it.
+  share = TwoPlaces.from_ratio(count.connected * 100, count.residents, :down)
+      .map(rounded => " ({rounded.text().without_trailing_zeros()}%)")
+    else ""
+  rows: List<List<Text>> = [
+    ["", "has", "urban", "urban by itself", "fringe"],
+    ["residents", "{count.residents}", "", ">= {limits.standalone_population}"],
+    [
+      "connected",
+      "{count.connected}{share}",
+      ">= {percent(limits.urban_percent)}",
+      "",
+      ">= {percent(limits.fringe_percent)}",
+    ],
+    [
+      "farm share",
+      percent(census.villages.all[village].farm_percent),
+      "<= {percent(limits.urban_farm_percent)}",
+      "<= {percent(limits.standalone_farm_percent)}",
+    ],
+  ]
+  unicode.format_table(rows, [])
+}
+
+fn percent(value: Percent) -> Text { "{value.text().without_trailing_zeros()}%" }
+
+fn describe_chain(census: Census, chain: Chain) -> Text {
+  land = census.settlements.grid
+  center = census.settlements.centers[chain.center]
+  heart = center.heart(land)
+  var rows: List<List<Text>> = [step(census, chain.start, "in the center")]
+  for link in chain.links { rows.push(step(census, link.to, describe_gap(land, link))) }
+
+  var neighbors = rows.map(row => row[1])
+  neighbors.dedup()
+  "Center: {center.population} residents around {land.cells[heart].corner}, "
+    + "in {owner_name(census, heart)}\n"
+    + "Chain: {neighbors.join(" > ")}\n"
+    + unicode.format_table(rows, [])
+}
+
+fn step(census: Census, cell: Size, note: Str) -> List<Text> {
+  ["  {census.settlements.grid.cells[cell].corner}", owner_name(census, cell), note]
+}
+
+fn describe_gap(land: Grid, link: Link) -> Text {
+  kinds = Set.of(link.gap.filter_map(at => land.cells[at].gap))
+  if kinds.is_empty() { return "" }
+  widths = kinds.keys().map(kind => "{links.width(land, link.gap, kind)} m of {kind}")
+  "across {widths.join(" and ")}"
+}
+
+fn owner_name(census: Census, cell: Size) -> Text {
+  census.owners[cell].map(village => village_name(census, village)) else "no village"
+}
+
+fn village_name(census: Census, index: Size) -> Text {
+  village = census.villages.all[index]
+  printf.replace_control_chars("{village.name} ({village.id})")
+}
