@@ -62,3 +62,10 @@ pub fn Grid.find(self, x: Int, y: Int) -> Size? {
 }
 
 pub fn Grid.population(self) -> Int { @cells.sum(cell => Int(cell.population)) }
+
+// Whether the two grids divide the land into the same cells.
+pub fn Grid.lines_up_with(self, other: Grid) -> Bool {
+  if @cell_size != other.cell_size { return false }
+  (some(a), some(b)) = (@cells.first(), other.cells.first()) else return true
+  are_aligned(a.corner, b.corner, @cell_size)
+}

@@ -10,6 +10,8 @@ pub data Village {
   boundary: List<Polygon>,
 }
 
+fn Village.cells(self, grid: Grid) -> List<Size> { @boundary.flat_map(part => part.cells(grid)) }
+
 pub type VillageError = repeated(Text) | overlap(Text, Text, Position)
 
 pub VillageError is Shown {
@@ -46,7 +48,7 @@ pub fn Villages.find(self, id: Str) -> Size? {
 pub fn Villages.owners(self, grid: Grid) -> List<Size?> {
   var owners = List<Size?>.filled(grid.cells.size, none)
   for index, village in @all {
-    for at in village.boundary.flat_map(polygon => polygon.cells(grid)) {
+    for at in village.cells(grid) {
       if owners[at] is some(other) and other != index {
         fail VillageError.overlap(@all[other].id, village.id, grid.cells[at].corner)
       }
@@ -56,4 +58,14 @@ pub fn Villages.owners(self, grid: Grid) -> List<Size?> {
   }
 
   owners
+}
+
+// Returns, for each cell, whether any village covers it.
+pub fn Villages.coverage(self, grid: Grid) -> List<Bool> {
+  var is_covered = List.filled(grid.cells.size, false)
+  for village in @all {
+    for at in village.cells(grid) { is_covered[at] = true }
+  }
+
+  is_covered
 }

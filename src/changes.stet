@@ -1,0 +1,113 @@
+// Tells apart the causes of change between two years. It starts from the earlier year, brings in
+// the later year's inputs one at a time, and labels every village again after each.
+import ./census { Census, Survey, Unclaimed }
+import ./grid { Cell, Grid }
+import ./labels { Label }
+import ./villages { VillageError }
+
+// The causes, in the order in which they're brought in. Growth is any change in the grid, and
+// comes first so that it's measured on the earlier boundaries. The farm shares describe the later
+// boundaries, so they follow those.
+pub type Cause = growth | boundaries | work | thresholds
+
+pub data Standing { label: Label, residents: Size }
+
+// A village's standing in the earlier year, and then after each cause. It's none while the village
+// doesn't exist.
+pub data History { id: Text, name: Text, stages: [Standing?; 5] }
+
+pub fn History.earlier(self) -> Standing? { @stages[0] }
+pub fn History.later(self) -> Standing? { @stages[4] }
+pub fn History.before(self, cause: Cause) -> Standing? { @stages[Int(cause)] }
+pub fn History.after(self, cause: Cause) -> Standing? { @stages[Int(cause) + 1] }
+
+// Returns the causes that moved the label. A later one may have moved it back.
+pub fn History.causes(self) -> List<Cause> {
+  Cause.all.filter(cause => @before(cause)?.label != @after(cause)?.label)
+}
+
+pub fn History.residents_gained(self, cause: Cause) -> Int {
+  (@after(cause)?.residents else 0) - (@before(cause)?.residents else 0)
+}
+
+pub type Incomparable = different_cells | earlier_overlap(VillageError)
+
+pub Incomparable is Shown {
+  fn text(self) -> Text {
+    match self {
+      :different_cells => "the two grids' cells differ in size, or don't line up"
+      :earlier_overlap(overlap) => "on the earlier boundaries, {overlap}"
+    }
+  }
+}
+
+// Returns a history for each village of either year, in the order of their ids.
+pub fn compare(earlier: Census, later: Census) -> List<History> {
+  if not earlier.settlements.grid.lines_up_with(later.settlements.grid) {
+    fail Incomparable.different_cells
+  }
+
+  thresholds = earlier.settlements.thresholds
+  grown =
+    reclassify(Survey { grid: grown_grid(earlier, later), villages: earlier.villages, thresholds })
+  redrawn =
+    reclassify(Survey { grid: later.settlements.grid, villages: later.villages, thresholds })
+
+  // A village that is in both years goes by its later name.
+  names = Map.of(earlier.villages.all + later.villages.all, village => (village.id, village.name))
+  names.entry_list().sorted_by(entry => entry.key[..]).map(entry => {
+    id = entry.key
+    stages = [
+      standing(earlier, id),
+      standing(grown, id),
+      standing_with_earlier_work(redrawn, earlier, id),
+      standing(redrawn, id),
+      standing(later, id),
+    ]
+    History { id, name: entry.value, stages }
+  })
+}
+
+// Returns the later grid, except on land that the township gained or gave up, which stays as it
+// was. Otherwise the people on land that was handed to another township would seem to have moved
+// away.
+fn grown_grid(earlier: Census, later: Census) -> Grid {
+  var cells = List<Cell>()
+  was_covered = earlier.villages.coverage(later.settlements.grid)
+  for at, cell in later.settlements.grid.cells {
+    if was_covered[at] == (later.owners[at] is not none) { cells.push(cell) }
+  }
+
+  is_covered = later.villages.coverage(earlier.settlements.grid)
+  for at, cell in earlier.settlements.grid.cells {
+    if is_covered[at] != (earlier.owners[at] is not none) { cells.push(cell) }
+  }
+
+  Grid.new(earlier.settlements.grid.cell_size, cells) catch _ {
+    panic("the grids line up, and each place is taken from only one of them")
+  }
+}
+
+// The earlier boundaries may overlap on a cell that only the later grid lists.
+fn reclassify(take survey: Survey) -> Census {
+  census.classify(survey) catch e {
+    match e {
+      VillageError(overlap) => fail Incomparable.earlier_overlap(overlap)
+      Unclaimed(_) => panic("each inhabited cell is on land that its survey's villages cover")
+    }
+  }
+}
+
+fn standing(stage: Census, id: Str) -> Standing? {
+  village = try stage.villages.find(id)
+  Standing { label: stage.label(village), residents: stage.count(village).residents }
+}
+
+// A new village has no earlier farm share, so it keeps its own.
+fn standing_with_earlier_work(stage: Census, earlier: Census, id: Str) -> Standing? {
+  count = stage.count(try stage.villages.find(id))
+  village = earlier.villages.find(id) else return standing(stage, id)
+  farm_percent = earlier.villages.all[village].farm_percent
+  reason = labels.decide(count, farm_percent, stage.settlements.thresholds)
+  Standing { label: reason.label, residents: count.residents }
+}

@@ -1,0 +1,77 @@
+import ./sketches { sketch_cells, strip, survey }
+import ./villages { Village }
+
+fn compared(earlier: Survey, later: Survey) -> List<History> {
+  compare(census.classify(earlier), census.classify(later))
+}
+
+// Gives each village's causes, and the residents that it gained by growth and by boundaries.
+fn summary(earlier: Survey, later: Survey) -> List<Text> {
+  compared(earlier, later).map(history => {
+    causes = history.causes().map(cause => cause.name).join("+")
+    "{history.id} {history.residents_gained(:growth)} {history.residents_gained(:boundaries)} {causes}"
+  })
+}
+
+// Village a runs from column 0 to `border`, and b from there to column 6.
+fn split_at(border: Int, row: Str) -> Survey {
+  survey([row], [strip("a", 0, border), strip("b", border, 6)])
+}
+
+test "building on the same boundaries is growth, even when it's a neighbor who builds" {
+  expect summary(split_at(3, "CC ##."), split_at(3, "CC###.")) == ["a 10 0 ", "b 0 0 growth"]
+}
+
+test "moving a boundary over the same grid isn't growth" {
+  expect summary(split_at(4, "CC##.."), split_at(2, "CC##..")) == ["a 0 -20 ", "b 0 20 boundaries"]
+}
+
+test "growth and a boundary can each move the label, or cancel out" {
+  expect summary(split_at(3, "CC#..."), split_at(2, "CC##.."))
+    == ["a 0 -10 ", "b 0 10 growth+boundaries"]
+
+  history = compared(split_at(3, "CC#..."), split_at(4, "CC##.."))[1]
+  expect history.stages.map(stage => stage?.label) == [:rural, :fringe, :rural, :rural, :rural]
+}
+
+test "a new farm share or threshold is blamed on neither" {
+  earlier = split_at(2, "CC##..")
+  farming = survey(["CC##.."], [strip("a", 0, 2), strip("b", 2, 6, 31)])
+  expect summary(earlier, farming) == ["a 0 0 ", "b 0 0 work"]
+
+  var stricter = copy earlier
+  stricter.thresholds.urban_percent = 51
+  expect summary(earlier, stricter) == ["a 0 0 ", "b 0 0 thresholds"]
+}
+
+test "villages that are merged or split begin and end by their boundaries" {
+  merged = survey(["CC##.."], [strip("c", 0, 6)])
+  expect summary(split_at(2, "CC##.."), merged)
+    == ["a 0 -200 boundaries", "b 0 -40 boundaries", "c 0 240 boundaries"]
+}
+
+test "land that the township gives up or gains isn't decline or growth, even with a center on it" {
+  whole = split_at(3, "CC###.")
+  part = survey(["   ##."], [strip("b", 3, 6)])
+  expect summary(whole, part) == ["a 0 -210 boundaries", "b 0 0 boundaries"]
+  expect summary(part, whole) == ["a 0 210 boundaries", "b 0 0 boundaries"]
+}
+
+test "a renamed village goes by its later name" {
+  later = survey([], [Village { ..strip("a", 0, 1), name: "New" }])
+  expect compared(survey([], [strip("a", 0, 1)]), later).map(history => history.name) == ["New"]
+}
+
+test "grids with different cells can't be compared" {
+  earlier = split_at(3, "_")
+  var cells = sketch_cells(["_"])
+  is_shifted = each(true, false)
+  if is_shifted { cells[0].corner.x = 50 }
+  later = Survey { ..earlier, grid: Grid.new(if is_shifted { 100 } else { 50 }, cells) }
+  expect compared(earlier, later) fails Incomparable.different_cells
+}
+
+test "growth on land that two villages used to claim can't be attributed" {
+  earlier = survey(["CC"], [strip("a", 0, 4), strip("b", 3, 6)])
+  expect compared(earlier, split_at(3, "CC #")) fails Incomparable.earlier_overlap(_)
+}
