@@ -30,6 +30,13 @@ pub fn History.residents_gained(self, cause: Cause) -> Int {
   (@after(cause)?.residents else 0) - (@before(cause)?.residents else 0)
 }
 
+// Returns the residents of one class at one stage, such as `history => history.after(:growth)`.
+pub fn class_residents(histories: [History], label: Label, stage: fn(History) -> Standing?) -> Int {
+  histories.sum(history => {
+    if stage(history) is some(found) and found.label == label { Int(found.residents) } else { 0 }
+  })
+}
+
 pub type Incomparable = different_cells | earlier_overlap(VillageError)
 
 pub Incomparable is Shown {

@@ -3,6 +3,7 @@ import cli
 import io
 import system
 import ./census { Census }
+import ./changes
 import ./explanation
 import ./input { InputError, Texts }
 import ./tables
@@ -10,11 +11,17 @@ import ./tables
 // Labels villages as urban, fringe or rural. A year is a folder that holds settings.json, grid.csv,
 // boundaries.geojson and farm_shares.csv.
 type Command =
-  | classify(year: cli.File)           // list each village's label and reason
-  | totals(year: cli.File)             // add up the villages and residents in each class
+  | classify(year: cli.File)  // list each village's label and reason
+  | totals(year: cli.File)  // add up the villages and residents in each class
   | explain(year: cli.File, id: Text)  // show why one village has its label, and its chain
+  | compare(earlier: cli.File, later: cli.File, Compare)  // list the changes and their causes
+
+data Compare {
+  totals: Bool,  // list them for each class, and not for each village
+}
 
 Command is cli.Cli
+Compare is cli.Cli
 
 type Failure = refused(Text) | read_failed(Text) | write_failed(Text)
 
@@ -42,11 +49,18 @@ fn explain(classified: Census, id: Str) -> Text {
   explanation.explain(classified, village)
 }
 
+fn compare(earlier: Census, later: Census, options: Compare) -> Text {
+  histories = changes.compare(earlier, later) catch e { fail Failure.refused("{e}") }
+  if options.totals { tables.class_changes(histories) } else { tables.village_changes(histories) }
+}
+
 fn run(command: Command) {
   output = match command {
     :classify(year) => tables.village_labels(classify_year(year))
     :totals(year) => tables.class_totals(classify_year(year))
     :explain(year, id) => explain(classify_year(year), id)
+    :compare(earlier, later, options) =>
+      compare(classify_year(earlier), classify_year(later), options)
   }
 
   io.with_stdout(add => add(output)) catch e {

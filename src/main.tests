@@ -12,6 +12,7 @@ fn write_year(year: Str, texts: Texts) {
 fn with_sample(scene: fn()) {
   scenarios.run(main, autostart: false, () => {
     write_year("2025", sample.texts())
+    write_year("2026", sample.later_texts())
     scene()
   })
 }
@@ -68,6 +69,37 @@ test "explain shows the measures and the chain" with scenarios {
         (500800, 3400100)  Willow Ford (103)  across 100 m of railway
       """)
     expect run_command("explain 2025 999") == complains(1, "there's no village 999")
+  })
+}
+
+// The writer quotes a row that has a minus sign, as part of keeping formulas out of spreadsheets.
+test "compare gives the causes for each village, or for each class" with scenarios {
+  with_sample(() => {
+    expect run_command("compare 2025 2026") == prints("""
+      id,name,earlier_label,later_label,causes,earlier_residents,by_growth,by_boundaries,later_residents
+      101,Market Town,urban,urban,,1860,0,0,1860
+      102,Eastbank,urban,urban,,200,0,0,200
+      "103","Willow Ford","fringe","urban","growth: fringe > urban","200","80","-100","180"
+      104,Millbrook,fringe,urban,work: fringe > urban,80,0,20,100
+      105,Stone Ridge,rural,fringe,boundaries: rural > fringe,80,0,100,180
+      106,Kiln Works,urban,urban,,750,0,0,750
+      "107","Reed Marsh","rural","none","boundaries: rural > none","20","0","-20","0"
+      """)
+    expect run_command("compare 2025 2026 --totals") == prints("""
+      label,earlier_residents,by_growth,by_boundaries,by_work,by_thresholds,later_residents
+      "urban","2810","280","-100","100","0","3090"
+      "fringe","280","-200","200","-100","0","180"
+      "rural","100","0","-100","0","0","0"
+      """)
+  })
+}
+
+test "compare refuses years whose cells differ" with scenarios {
+  with_sample(() => {
+    settings = sample.later_texts().settings.replace(`"cell_size": 100`, `"cell_size": 50`)
+    write_file("2026/settings.json", settings)
+    expect run_command("compare 2025 2026")
+      == complains(1, "the two grids' cells differ in size, or don't line up")
   })
 }
 

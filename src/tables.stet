@@ -1,6 +1,7 @@
 // The census tables, as CSV.
 import csv
 import ./census { Census }
+import ./changes { Cause, History, Standing }
 import ./labels { Label }
 
 fn table_with(header: [Text]) -> csv.Writer {
@@ -38,5 +39,62 @@ pub fn class_totals(census: Census) -> Text {
   }
 
   writer.write_row(["all", "{census.villages.all.size}", "{census.settlements.grid.population()}"])
+  writer.take_text()
+}
+
+// Has a row for each village of either year.
+pub fn village_changes(histories: [History]) -> Text {
+  var writer = table_with([
+    "id",
+    "name",
+    "earlier_label",
+    "later_label",
+    "causes",
+    "earlier_residents",
+    "by_growth",
+    "by_boundaries",
+    "later_residents",
+  ])
+  for history in histories {
+    causes = history.causes().map(cause => {
+      "{cause.name}: {label_name(history.before(cause))} > {label_name(history.after(cause))}"
+    })
+
+    writer.write_row([
+      history.id,
+      history.name,
+      label_name(history.earlier()),
+      label_name(history.later()),
+      causes.join("; "),
+      "{history.earlier()?.residents else 0}",
+      "{history.residents_gained(:growth)}",
+      "{history.residents_gained(:boundaries)}",
+      "{history.later()?.residents else 0}",
+    ])
+  }
+
+  writer.take_text()
+}
+
+fn label_name(standing: Standing?) -> Str {
+  if standing is some(found) { found.label.name } else { "none" }
+}
+
+// Says how many residents each class gained by each cause.
+pub fn class_changes(histories: [History]) -> Text {
+  by_cause = Cause.all.map(cause => "by_{cause.name}")
+  var writer = table_with(["label", "earlier_residents"] + by_cause + ["later_residents"])
+  for label in Label.all {
+    earlier = changes.class_residents(histories, label, history => history.earlier())
+    later = changes.class_residents(histories, label, history => history.later())
+    gains = Cause.all.map(cause => {
+      before = changes.class_residents(histories, label, history => history.before(cause))
+      after = changes.class_residents(histories, label, history => history.after(cause))
+      "{after - before}"
+    })
+
+    writer.write_row([label.name, "{earlier}"] + gains + ["{later}"])
+  }
+
   writer.take_text()
 }
