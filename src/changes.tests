@@ -1,4 +1,6 @@
+import random
 import ./sketches { sketch_cells, strip, survey }
+import ./townships { Township, random_blocks, random_plots, random_township }
 import ./villages { Village }
 
 fn compared(earlier: Survey, later: Survey) -> List<History> {
@@ -74,4 +76,42 @@ test "grids with different cells can't be compared" {
 test "growth on land that two villages used to claim can't be attributed" {
   earlier = survey(["CC"], [strip("a", 0, 4), strip("b", 3, 6)])
   expect compared(earlier, split_at(3, "CC #")) fails Incomparable.earlier_overlap(_)
+}
+
+test "when one input changes, nothing else is blamed" (seed: u64, changed: Cause) {
+  var rng = random.new(seed)
+  earlier = random_township(edit rng)
+  var later = copy earlier
+  match changed {
+    :growth => later.plots = random_plots(edit rng)
+    :boundaries => {
+      later.blocks = random_blocks(edit rng)
+      for at, block in earlier.blocks { later.blocks[at].farm = block.farm }
+    }
+    :work => for edit block in later.blocks { block.farm = rng.below(40) }
+    :thresholds => later.rules = random_township(edit rng).rules
+  }
+
+  for history in compared(earlier.survey(edit rng), later.survey(edit rng)) {
+    for cause in Cause.all {
+      if cause != changed { expect history.before(cause) == history.after(cause) }
+    }
+  }
+}
+
+test "growth is what would have happened on the earlier boundaries" (seed: u64) {
+  var rng = random.new(seed)
+  earlier = random_township(edit rng)
+  later = random_township(edit rng)
+  only_grown = census.classify(Township { ..earlier, plots: later.plots }.survey(edit rng))
+  histories = compared(earlier.survey(edit rng), later.survey(edit rng))
+  for village, history in histories {
+    expect history.after(:growth) == Standing {
+      label: only_grown.label(village),
+      residents: only_grown.count(village).residents,
+    }
+  }
+
+  // Redrawing moves people between villages, and makes none.
+  expect histories.sum(history => history.residents_gained(:boundaries)) == 0
 }
