@@ -25,8 +25,14 @@ pub GridError is Shown {
 // The cells are kept in rows from south to north, each from west to east, so nothing that reads a
 // Grid can depend on the order of the input. Other modules refer to a cell by its index here.
 pub type Grid { pub readonly cell_size: CellSize, pub readonly cells: List<Cell> }
+  claim every at in 1..@cells.size { comes_before(@cells[at - 1], @cells[at]) }
 
 pub fn Grid.new(cell_size: CellSize, take cells: List<Cell>) -> Grid {
+  // No cell is lost, changed or made up.
+  claim if succeeds {
+    result.cell_size == cell_size and is_permutation(result.cells, old cells)
+  }
+
   cells.sort_with(comes_before)
   for at in 1..cells.size {
     corner = cells[at].corner
@@ -37,6 +43,17 @@ pub fn Grid.new(cell_size: CellSize, take cells: List<Cell>) -> Grid {
   }
 
   Grid { cell_size, cells }
+}
+
+// The same cells in another order make the same Grid.
+pub fn order_is_ignored(cell_size: CellSize, a: [Cell], b: [Cell]) -> ProofOnly<Bool> {
+  proved require is_permutation(a, b)
+  claim if succeeds { result }
+
+  first = Grid.new(cell_size, a)
+  second = Grid.new(cell_size, b)
+  proof permutation_sorted(first.cells, second.cells, comes_before)
+  proof_only(identical(first, second))
 }
 
 fn comes_before(a: Cell, b: Cell) -> Bool { a.is_before(b.corner.x, b.corner.y) }

@@ -26,14 +26,29 @@ pub VillageError is Shown {
 // The villages are kept in the order of their ids, so nothing that reads them can depend on the
 // order of the input. Other modules refer to a village by its index here.
 pub type Villages { pub readonly all: List<Village> }
+  claim every at in 1..@all.size { comes_before(@all[at - 1], @all[at]) }
 
 pub fn Villages.new(take all: List<Village>) -> Villages {
+  // No village is lost, changed or made up.
+  claim if succeeds { is_permutation(result.all, old all) }
+
   all.sort_with(comes_before)
   for at in 1..all.size {
     if not comes_before(all[at - 1], all[at]) { fail VillageError.repeated(all[at].id) }
   }
 
   Villages { all }
+}
+
+// The same villages in another order make the same Villages.
+pub fn order_is_ignored(a: [Village], b: [Village]) -> ProofOnly<Bool> {
+  proved require is_permutation(a, b)
+  claim if succeeds { result }
+
+  first = Villages.new(a)
+  second = Villages.new(b)
+  proof permutation_sorted(first.all, second.all, comes_before)
+  proof_only(identical(first, second))
 }
 
 fn comes_before(a: Village, b: Village) -> Bool { a.id < b.id }
