@@ -1,5 +1,5 @@
 // The library's main call: `classify` labels every village in one year's survey.
-import ./grid { Grid }
+import ./grid { Cell, Grid }
 import ./labels { Headcount, Label, Reason }
 import ./settlements { Chain, Settlements }
 import ./thresholds { Thresholds }
@@ -28,8 +28,36 @@ pub type Census {
   pub readonly owners: List<Size?>,
   tallies: List<Tally>,
 }
+  claim @owners.size == @settlements.grid.cells.size and @tallies.size == @villages.all.size
+
+  // Each village has the residents of its own cells, and together they have everyone.
+  claim every village, tally in @tallies {
+    tally.count.residents == residents_of(village, @settlements.grid, @owners, @owners.size)
+  }
+  claim @tallies.sum(tally => tally.count.residents) == everyone(@settlements.grid.cells)
+
+spec fn everyone(cells: [Cell]) -> Int { cells.sum(cell => cell.population) }
+
+// The residents that a village has in the grid's first cells, up to `end`.
+spec fn residents_of(village: Int, grid: Grid, owners: [Size?], end: Int) -> Int {
+  if not (0 < end <= owners.size and end <= grid.cells.size) { return 0 }
+  here = if owners[end - 1] is some(owner) and owner == village {
+    grid.cells[end - 1].population
+  } else {
+    0
+  }
+
+  residents_of(village, grid, owners, end - 1) + here
+}
 
 pub fn classify(take survey: Survey) -> Census {
+  claim if succeeds {
+    identical(result.settlements.grid, old survey.grid)
+      and identical(result.settlements.thresholds, old survey.thresholds)
+      and identical(result.villages, old survey.villages)
+      and result.owners == result.villages.owners(result.settlements.grid)
+  }
+
   Survey { grid, villages, thresholds } = take survey
   owners = villages.owners(grid)
   grown = settlements.grow(grid, thresholds)
@@ -38,8 +66,26 @@ pub fn classify(take survey: Survey) -> Census {
 }
 
 fn count_residents(grown: Settlements, owners: [Size?], village_count: Size) -> List<Tally> {
+  proved require owners.size == grown.grid.cells.size
+  claim if succeeds {
+    result.size == village_count
+      and result.sum(tally => tally.count.residents) == everyone(grown.grid.cells)
+  }
+
+  claim if succeeds {
+    every village, tally in result {
+      tally.count.residents == residents_of(village, grown.grid, owners, owners.size)
+    }
+  }
+
   var tallies = List.filled(village_count, Tally {})
   for at, cell in grown.grid.cells {
+    invariant tallies.size == village_count
+    invariant tallies.sum(tally => tally.count.residents) == everyone(grown.grid.cells[..at])
+    invariant every village, tally in tallies {
+      tally.count.residents == residents_of(village, grown.grid, owners, at)
+    }
+
     if cell.population == 0 { continue }
     village = owners[at] else fail Unclaimed { corner: cell.corner }
     tallies[village].add(grown, at)
@@ -92,8 +138,15 @@ pub fn Totals.of(self, label: Label) -> edit Total {
 
 // All of a village's residents count toward its class.
 pub fn Census.totals(self) -> Totals {
+  claim result.urban.residents + result.fringe.residents + result.rural.residents
+    == everyone(@settlements.grid.cells)
+  claim result.urban.villages + result.fringe.villages + result.rural.villages == @villages.all.size
+
   var totals = Totals {}
   for village, tally in @tallies {
+    invariant totals.urban.residents + totals.fringe.residents + totals.rural.residents
+      == @tallies[..village].sum(done => done.count.residents)
+
     edit total = totals.of(@label(village))
     total.villages += 1
     total.residents += tally.count.residents

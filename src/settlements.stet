@@ -21,6 +21,8 @@ pub data Chain { center: Size, start: Size, links: List<Link> }
 
 // The search is breadth-first, so each chain has the fewest links that it can.
 pub fn grow(take grid: Grid, take thresholds: Thresholds) -> Settlements {
+  claim identical(result.grid, old grid) and identical(result.thresholds, old thresholds)
+
   found = centers.find_all(grid, thresholds)
   var routes = List<Route?>.filled(grid.cells.size, none), queue = List<Size>()
   for center, each_center in found {

@@ -61,6 +61,21 @@ pub fn Villages.find(self, id: Str) -> Size? {
 // Returns the village of each cell, or none for a cell that is outside them all. An overlap is
 // refused, since any choice between the two villages would be a guess.
 pub fn Villages.owners(self, grid: Grid) -> List<Size?> {
+  claim if succeeds { result.size == grid.cells.size }
+
+  // A cell's owner is the one village that covers it.
+  claim if succeeds {
+    every at, owner in result {
+      if owner is some(index) { index < @all.size and @all[index].cells(grid).has(at) }
+    }
+  }
+
+  claim if succeeds {
+    every index, village in @all {
+      every at in village.cells(grid) { result.get(at) is some(owner) and owner == index }
+    }
+  }
+
   var owners = List<Size?>.filled(grid.cells.size, none)
   for index, village in @all {
     for at in village.cells(grid) {
