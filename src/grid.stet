@@ -73,6 +73,10 @@ pub fn Grid.seek(self, x: Int, y: Int) -> Size {
 
 // Returns the index of the cell that has this corner.
 pub fn Grid.find(self, x: Int, y: Int) -> Size? {
+  claim if result is some(found) {
+    found < @cells.size and @cells[found].corner.x == x and @cells[found].corner.y == y
+  }
+
   at = @seek(x, y)
   corner = (try @cells.get(at)).corner
   if corner.x == x and corner.y == y { at } else { none }

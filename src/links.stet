@@ -14,13 +14,45 @@ pub table Direction | dx: Int | dy: Int {
 // The numbers are indexes of the grid's cells. `gap` has the cells between the two ends, in order.
 pub data Link { from: Size, direction: Direction, gap: List<Size>, to: Size }
 
+// What a link has to be. It runs straight, a cell at a time, and ends on built-up land. Each cell
+// on the way is a permitted kind of gap, and no kind is wider than its limit.
+pub spec fn is_sound(link: Link, grid: Grid, thresholds: Thresholds) -> Bool {
+  is_along(grid, link.from, link.direction, link.gap.size + 1, link.to)
+    and grid.cells[link.to].built_up >= thresholds.built_up_percent
+    and (every step, at in link.gap {
+      is_along(grid, link.from, link.direction, step + 1, at)
+        and grid.cells[at].gap is some(kind)
+        and thresholds.gap_meters.has(kind)
+    })
+    and (every kind, limit in thresholds.gap_meters {
+      link.gap.count(at => at < grid.cells.size and grid.cells[at].gap == kind) * grid.cell_size
+        <= limit
+    })
+}
+
+// Whether the cell `to` is that many cells from the cell `from`, in that direction.
+pub spec fn is_along(grid: Grid, from: Int, direction: Direction, steps: Int, to: Int) -> Bool {
+  0 <= from < grid.cells.size
+    and 0 <= to < grid.cells.size
+    and grid.cells[to].corner.x == grid.cells[from].corner.x + direction.dx * steps * grid.cell_size
+    and grid.cells[to].corner.y == grid.cells[from].corner.y + direction.dy * steps * grid.cell_size
+}
+
 // Returns the link from a built-up cell to its neighbor in one direction, if it has one.
 pub fn follow(grid: Grid, thresholds: Thresholds, from: Size, direction: Direction) -> Link? {
   require from < grid.cells.size
+  claim if result is some(link) { link.from == from and is_sound(link, grid, thresholds) }
 
   var gap = List<Size>()
   var to = try next_cell(grid, from, direction)
   while thresholds.is_permitted_gap(grid.cells[to]) {
+    invariant is_along(grid, from, direction, gap.size + 1, to)
+    invariant every step, at in gap {
+      is_along(grid, from, direction, step + 1, at)
+        and grid.cells[at].gap is some(kind)
+        and thresholds.gap_meters.has(kind)
+    }
+
     gap.push(to)
     to = try next_cell(grid, to, direction)
   }
