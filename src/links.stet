@@ -30,6 +30,12 @@ pub spec fn is_sound(link: Link, grid: Grid, thresholds: Thresholds) -> Bool {
     })
 }
 
+pub spec fn are_linked(from: Int, to: Int, grid: Grid, thresholds: Thresholds) -> Bool {
+  any link: Link {
+    link.from == from and link.to == to and is_sound(link, grid, thresholds)
+  }
+}
+
 // Whether the cell `to` is that many cells from the cell `from`, in that direction.
 pub spec fn is_along(grid: Grid, from: Int, direction: Direction, steps: Int, to: Int) -> Bool {
   0 <= from < grid.cells.size
