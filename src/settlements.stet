@@ -14,10 +14,45 @@ pub type Settlements {
   pub readonly centers: List<Center>,
   routes: List<Route?>,
 }
+  claim every center in @centers { centers.qualifies(center, @grid, @thresholds) }
+  claim are_sound(@routes, @centers, @grid, @thresholds)
+
+// Each route either starts in its center, or adds one link to a shorter route from that center.
+spec fn are_sound(routes: [Route?], found: [Center], grid: Grid, thresholds: Thresholds) -> Bool {
+  routes.size == grid.cells.size and every at in 0..routes.size {
+    if routes[at] is some(route) {
+      route.center < found.size
+        and if route.last_link is some(link) {
+          link.to == at
+            and links.is_sound(link, grid, thresholds)
+            and routes[link.from] is some(previous)
+            and previous.center == route.center
+            and previous.link_count + 1 == route.link_count
+        } else {
+          found[route.center].cells.has(at)
+        }
+    }
+  }
+}
 
 // The links lead from `start`, which is a cell of the center, to the cell that was asked about.
 // `center` is an index of `Settlements.centers`.
 pub data Chain { center: Size, start: Size, links: List<Link> }
+
+// Whether the chain leads without a break from a qualifying center to the cell.
+pub spec fn Settlements.is_chain_to(self, chain: Chain, cell: Int) -> Bool {
+  chain.center < @centers.size
+    and centers.qualifies(@centers[chain.center], @grid, @thresholds)
+    and @centers[chain.center].cells.has(chain.start)
+    and (every at, link in chain.links {
+      links.is_sound(link, @grid, @thresholds) and link.from == chain.reached_after(at)
+    })
+    and chain.reached_after(chain.links.size) == cell
+}
+
+pub spec fn Chain.reached_after(self, link_count: Int) -> Int {
+  if 0 < link_count <= @links.size { @links[link_count - 1].to } else { @start }
+}
 
 // The search is breadth-first, so each chain has the fewest links that it can.
 pub fn grow(take grid: Grid, take thresholds: Thresholds) -> Settlements {
@@ -26,7 +61,11 @@ pub fn grow(take grid: Grid, take thresholds: Thresholds) -> Settlements {
   found = centers.find_all(grid, thresholds)
   var routes = List<Route?>.filled(grid.cells.size, none), queue = List<Size>()
   for center, each_center in found {
+    invariant are_sound(routes, found, grid, thresholds)
+
     for at in each_center.cells {
+      invariant are_sound(routes, found, grid, thresholds)
+
       routes[at] = Route { center, link_count: 0, last_link: none }
       queue.push(at)
     }
@@ -34,9 +73,16 @@ pub fn grow(take grid: Grid, take thresholds: Thresholds) -> Settlements {
 
   var next = 0
   while next < queue.size {
+    invariant are_sound(routes, found, grid, thresholds)
+
     from = queue[next]
     Route { center, link_count, .. } = routes[from] else panic("a cell in the queue has a route")
     for direction in Direction.all {
+      invariant are_sound(routes, found, grid, thresholds)
+      invariant routes[from] is some(route)
+        and route.center == center
+        and route.link_count == link_count
+
       link = links.follow(grid, thresholds, from, direction) else continue
       to = link.to
       if routes[to] is none {
@@ -62,10 +108,22 @@ pub fn Settlements.distance(self, cell: Size) -> Size? {
 // Returns the chain from the nearest center, or none if the cell isn't inside a settlement.
 pub fn Settlements.chain_to(self, cell: Size) -> Chain? {
   require cell < @grid.cells.size
+  claim (result is none) == (@distance(cell) is none)
+  claim if result is some(chain) { @is_chain_to(chain, cell) }
+  claim terminates
 
   center = try @routes[cell]?.center
   var start = cell, path = List<Link>()
   while @routes[start] is some(route) and route.last_link is some(link) {
+    invariant start < @routes.size and @routes[start] is some(here) and here.center == center
+    invariant every at, step in path {
+      links.is_sound(step, @grid, @thresholds)
+        and step.to == if at == 0 { cell } else { path[at - 1].from }
+    }
+
+    invariant start == if path.size == 0 { cell } else { path[path.size - 1].from }
+    decreases @distance(start) else 0
+
     path.push(link)
     start = link.from
   }
