@@ -35,6 +35,22 @@ pub type Census {
     tally.count.residents == residents_of(village, @settlements.grid, @owners, @owners.size)
   }
   claim @tallies.sum(tally => tally.count.residents) == everyone(@settlements.grid.cells)
+  claim every village, tally in @tallies { tally.is_traceable(village, @settlements, @owners) }
+
+// If the village has connected residents, `nearest` is a home of some of them.
+spec fn Tally.is_traceable(self, village: Int, grown: Settlements, owners: [Size?]) -> Bool {
+  cell = @nearest else return @count.connected == 0
+  is_home(cell, village, grown.grid, owners) and grown.distance(cell) is not none
+}
+
+// Whether the cell is in the village, and has residents.
+pub spec fn is_home(cell: Int, village: Int, grid: Grid, owners: [Size?]) -> Bool {
+  0 <= cell < grid.cells.size
+    and grid.cells[cell].population > 0
+    and cell < owners.size
+    and owners[cell] is some(owner)
+    and owner == village
+}
 
 spec fn everyone(cells: [Cell]) -> Int { cells.sum(cell => cell.population) }
 
@@ -75,6 +91,7 @@ fn count_residents(grown: Settlements, owners: [Size?], village_count: Size) -> 
   claim if succeeds {
     every village, tally in result {
       tally.count.residents == residents_of(village, grown.grid, owners, owners.size)
+        and tally.is_traceable(village, grown, owners)
     }
   }
 
@@ -84,6 +101,7 @@ fn count_residents(grown: Settlements, owners: [Size?], village_count: Size) -> 
     invariant tallies.sum(tally => tally.count.residents) == everyone(grown.grid.cells[..at])
     invariant every village, tally in tallies {
       tally.count.residents == residents_of(village, grown.grid, owners, at)
+        and tally.is_traceable(village, grown, owners)
     }
 
     if cell.population == 0 { continue }
@@ -121,6 +139,13 @@ pub fn Census.label(self, village: Size) -> Label { @reason(village).label }
 // none of them live inside a settlement.
 pub fn Census.chain(self, village: Size) -> Chain? {
   require village < @villages.all.size
+
+  // A village that owes its label to a connection has a chain, which ends at one of its homes.
+  claim if @reason(village) is :connected or @label(village) is :fringe { result is not none }
+  claim if result is some(chain) {
+    end = chain.reached_after(chain.links.size)
+    @settlements.is_chain_to(chain, end) and is_home(end, village, @settlements.grid, @owners)
+  }
 
   @settlements.chain_to(try @tallies[village].nearest)
 }
