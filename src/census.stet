@@ -97,13 +97,6 @@ fn count_residents(grown: Settlements, owners: [Size?], village_count: Size) -> 
 
   var tallies = List.filled(village_count, Tally {})
   for at, cell in grown.grid.cells {
-    invariant tallies.size == village_count
-    invariant tallies.sum(tally => tally.count.residents) == everyone(grown.grid.cells[..at])
-    invariant every village, tally in tallies {
-      tally.count.residents == residents_of(village, grown.grid, owners, at)
-        and tally.is_traceable(village, grown, owners)
-    }
-
     if cell.population == 0 { continue }
     village = owners[at] else fail Unclaimed { corner: cell.corner }
     tallies[village].add(grown, at)

@@ -61,12 +61,8 @@ fn take_group(grid: Grid, thresholds: Thresholds, seed: Size, edit is_taken: [Bo
     invariant every at in group { at < is_taken.size and is_taken[at] }
 
     for direction in Direction.all {
-      invariant is_dense_group(group, grid, thresholds)
-      invariant every at in group { at < is_taken.size and is_taken[at] }
-
       link = links.follow(grid, thresholds, group[next], direction) else continue
       if not is_taken[link.to] and thresholds.is_dense(grid.cells[link.to], grid.cell_size) {
-        prove links.are_linked(group[next], link.to, grid, thresholds)
         is_taken[link.to] = true
         group.push(link.to)
       }

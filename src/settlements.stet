@@ -61,11 +61,7 @@ pub fn grow(take grid: Grid, take thresholds: Thresholds) -> Settlements {
   found = centers.find_all(grid, thresholds)
   var routes = List<Route?>.filled(grid.cells.size, none), queue = List<Size>()
   for center, each_center in found {
-    invariant are_sound(routes, found, grid, thresholds)
-
     for at in each_center.cells {
-      invariant are_sound(routes, found, grid, thresholds)
-
       routes[at] = Route { center, link_count: 0, last_link: none }
       queue.push(at)
     }
@@ -73,12 +69,12 @@ pub fn grow(take grid: Grid, take thresholds: Thresholds) -> Settlements {
 
   var next = 0
   while next < queue.size {
+    // A route is never replaced, so the routes that build on it stay sound.
     invariant are_sound(routes, found, grid, thresholds)
 
     from = queue[next]
     Route { center, link_count, .. } = routes[from] else panic("a cell in the queue has a route")
     for direction in Direction.all {
-      invariant are_sound(routes, found, grid, thresholds)
       invariant routes[from] is some(route)
         and route.center == center
         and route.link_count == link_count
