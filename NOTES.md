@@ -16,3 +16,21 @@ SPEC.md is a brief, so these were decided here. The owner should check them agai
 4. A chain crosses only the gaps that the thresholds permit, and none that is too wide.
 5. The order of the input never changes a label.
 6. Redrawing boundaries is never reported as growth, and growth is never blamed on boundaries.
+
+## Other rules
+- A midpoint that is exactly on a boundary goes to the village on its east, or on its north if the boundary runs from west to east. Boundaries are rounded to the millimeter first.
+- Cells that only touch at a corner aren't linked.
+- A gap of several kinds is bridged if each kind is within its own width, so the widths add up.
+- A cell that is built-up is never a gap. People who live in a bridged gap aren't connected.
+- Land that the grid doesn't list is never bridged, and nor is a cell with a blank `gap`.
+- A center may span a bridged gap.
+- A chain may pass through any village, whatever its label, and over empty land that is in none.
+- A village's chain is the one with the fewest links to any of its inhabited cells. Ties go by position on the map.
+- A threshold of 0% connected still takes one connected resident.
+- All of a village's residents count toward its class, whether or not they're connected.
+- The command refuses a kind of gap that `gap_meters` doesn't list, in case it's misspelled. A width of 0 forbids a kind. In the library, a kind that isn't listed is never bridged.
+- Also refused: a cell or a village that is listed twice, cells that don't line up, a village that lacks a boundary or a farm share, an unknown setting, and a `fringe_percent` above `urban_percent`.
+- Villages are listed in the order of their ids, as text. A cell of CSV that a spreadsheet would run as a formula gets a `'` before it.
+- Two years' villages are matched by id. One that is in only one year began or ended by "boundaries".
+- "Growth" is any change in the grid, including decline. On land that is inside the township in only one of the years, the whole change counts as "boundaries".
+- Two years can't be compared if their cells differ in size or don't line up, or if the earlier boundaries overlap on a cell that the later grid adds.
