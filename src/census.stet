@@ -35,12 +35,17 @@ pub type Census {
     tally.count.residents == residents_of(village, @settlements.grid, @owners, @owners.size)
   }
   claim @tallies.sum(tally => tally.count.residents) == everyone(@settlements.grid.cells)
+  claim every village, tally in @tallies {
+    tally.count.connected == connected_of(village, @settlements, @owners, @owners.size)
+  }
   claim every village, tally in @tallies { tally.is_traceable(village, @settlements, @owners) }
 
-// If the village has connected residents, `nearest` is a home of some of them.
+// `nearest` is a home of some of the village's connected residents, or none if it has none.
 spec fn Tally.is_traceable(self, village: Int, grown: Settlements, owners: [Size?]) -> Bool {
   cell = @nearest else return @count.connected == 0
-  is_home(cell, village, grown.grid, owners) and grown.distance(cell) is not none
+  @count.connected > 0
+    and is_home(cell, village, grown.grid, owners)
+    and grown.distance(cell) is not none
 }
 
 // Whether the cell is in the village, and has residents.
@@ -55,7 +60,7 @@ pub spec fn is_home(cell: Int, village: Int, grid: Grid, owners: [Size?]) -> Boo
 spec fn everyone(cells: [Cell]) -> Int { cells.sum(cell => cell.population) }
 
 // The residents that a village has in the grid's first cells, up to `end`.
-spec fn residents_of(village: Int, grid: Grid, owners: [Size?], end: Int) -> Int {
+pub spec fn residents_of(village: Int, grid: Grid, owners: [Size?], end: Int) -> Int {
   if not (0 < end <= owners.size and end <= grid.cells.size) { return 0 }
   here = if owners[end - 1] is some(owner) and owner == village {
     grid.cells[end - 1].population
@@ -64,6 +69,17 @@ spec fn residents_of(village: Int, grid: Grid, owners: [Size?], end: Int) -> Int
   }
 
   residents_of(village, grid, owners, end - 1) + here
+}
+
+// Those of them who live inside a settlement.
+pub spec fn connected_of(village: Int, grown: Settlements, owners: [Size?], end: Int) -> Int {
+  claim 0 <= result <= residents_of(village, grown.grid, owners, end)
+
+  if not (0 < end <= owners.size and end <= grown.grid.cells.size) { return 0 }
+  cell = end - 1
+  is_counted = is_home(cell, village, grown.grid, owners) and grown.distance(cell) is not none
+  here = if is_counted { grown.grid.cells[cell].population } else { 0 }
+  connected_of(village, grown, owners, cell) + here
 }
 
 pub fn classify(take survey: Survey) -> Census {
@@ -91,6 +107,7 @@ fn count_residents(grown: Settlements, owners: [Size?], village_count: Size) -> 
   claim if succeeds {
     every village, tally in result {
       tally.count.residents == residents_of(village, grown.grid, owners, owners.size)
+        and tally.count.connected == connected_of(village, grown, owners, owners.size)
         and tally.is_traceable(village, grown, owners)
     }
   }
@@ -116,6 +133,9 @@ fn Tally.add(edit self, grown: Settlements, cell: Size) {
 
 pub fn Census.count(self, village: Size) -> Headcount {
   require village < @villages.all.size
+  claim result.residents == residents_of(village, @settlements.grid, @owners, @owners.size)
+  claim result.connected == connected_of(village, @settlements, @owners, @owners.size)
+  claim result.connected <= result.residents
 
   @tallies[village].count
 }
@@ -135,6 +155,7 @@ pub fn Census.chain(self, village: Size) -> Chain? {
 
   // A village that owes its label to a connection has a chain, which ends at one of its homes.
   claim if @reason(village) is :connected or @label(village) is :fringe { result is not none }
+  claim (result is not none) == (@count(village).connected > 0)
   claim if result is some(chain) {
     end = chain.reached_after(chain.links.size)
     @settlements.is_chain_to(chain, end) and is_home(end, village, @settlements.grid, @owners)
