@@ -175,8 +175,23 @@ pub fn Totals.of(self, label: Label) -> edit Total {
   }
 }
 
+// Whether the total is that of the villages with this label, among the first ones up to `end`.
+pub spec fn Census.is_total_of(self, total: Total, label: Label, end: Int) -> Bool {
+  total.villages == range_list(0, end).count(village => @has_label(village, label))
+    and total.residents == range_list(0, end).sum(village => {
+      if @has_label(village, label) { @count(village).residents } else { 0 }
+    })
+}
+
+pub spec fn Census.has_label(self, village: Int, label: Label) -> Bool {
+  0 <= village < @villages.all.size and @label(village) == label
+}
+
 // All of a village's residents count toward its class.
 pub fn Census.totals(self) -> Totals {
+  claim @is_total_of(result.urban, :urban, @villages.all.size)
+  claim @is_total_of(result.fringe, :fringe, @villages.all.size)
+  claim @is_total_of(result.rural, :rural, @villages.all.size)
   claim result.urban.residents + result.fringe.residents + result.rural.residents
     == everyone(@settlements.grid.cells)
   claim result.urban.villages + result.fringe.villages + result.rural.villages == @villages.all.size
@@ -185,6 +200,9 @@ pub fn Census.totals(self) -> Totals {
   for village, tally in @tallies {
     invariant totals.urban.residents + totals.fringe.residents + totals.rural.residents
       == @tallies[..village].sum(done => done.count.residents)
+    invariant @is_total_of(totals.urban, :urban, village)
+    invariant @is_total_of(totals.fringe, :fringe, village)
+    invariant @is_total_of(totals.rural, :rural, village)
 
     edit total = totals.of(@label(village))
     total.villages += 1
