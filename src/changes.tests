@@ -1,6 +1,8 @@
 import random
+import ./maps { random_map }
 import ./sketches { sketch_cells, strip, survey }
-import ./townships { Township, random_blocks, random_plots, random_township }
+import ./townships { Township, random_plots, random_rules, random_township }
+import ./units { Percent }
 import ./villages { Village }
 
 fn compared(earlier: Survey, later: Survey) -> List<History> {
@@ -84,12 +86,9 @@ test "when one input changes, nothing else is blamed" (seed: u64, changed: Cause
   var later = copy earlier
   match changed {
     :growth => later.plots = random_plots(edit rng)
-    :boundaries => {
-      later.blocks = random_blocks(edit rng)
-      for at, block in earlier.blocks { later.blocks[at].farm = block.farm }
-    }
-    :work => for edit block in later.blocks { block.farm = rng.below(40) }
-    :thresholds => later.rules = random_township(edit rng).rules
+    :boundaries => later.parcels = random_map(edit rng, earlier.farms.keys().map(id => some(id)))
+    :work => for id in earlier.farms.keys() { later.farms[id] = Percent(rng.below(40)) }
+    :thresholds => later.rules = random_rules(edit rng, earlier.cell_size)
   }
 
   for history in compared(earlier.survey(edit rng), later.survey(edit rng)) {
@@ -102,7 +101,8 @@ test "when one input changes, nothing else is blamed" (seed: u64, changed: Cause
 test "growth is what would have happened on the earlier boundaries" (seed: u64) {
   var rng = random.new(seed)
   earlier = random_township(edit rng)
-  later = random_township(edit rng)
+  other = random_township(edit rng)
+  later = Township { ..other, cell_size: earlier.cell_size, origin: earlier.origin }
   only_grown = census.classify(Township { ..earlier, plots: later.plots }.survey(edit rng))
   histories = compared(earlier.survey(edit rng), later.survey(edit rng))
   for village, history in histories {

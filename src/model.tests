@@ -4,25 +4,32 @@ import ./census
 import ./explanation
 import ./labels
 import ./tables
-import ./townships { Block, Plot, Township, random_township }
+import ./thresholds { Thresholds }
+import ./townships { Plot, Township, random_township }
+import ./units { Percent }
 
-fn is_built_up(plot: Plot) -> Bool { plot.built_up >= 50 }
-fn is_dense(plot: Plot) -> Bool { is_built_up(plot) and plot.people >= 100 }
+fn is_built_up(township: Township, plot: Plot) -> Bool {
+  plot.built_up >= township.rules.built_up_percent
+}
+
+fn is_dense(township: Township, plot: Plot) -> Bool {
+  per_km2 = plot.people * 1_000_000 / township.cell_size / township.cell_size
+  is_built_up(township, plot) and per_km2 >= township.rules.center_density
+}
 
 fn are_neighbors(township: Township, a: Plot, b: Plot) -> Bool {
-  if not is_built_up(a) or not is_built_up(b) or (a.row == b.row) == (a.column == b.column) {
-    return false
-  }
+  if (a.row == b.row) == (a.column == b.column) { return false }
+  if not is_built_up(township, a) or not is_built_up(township, b) { return false }
 
   between = township.plots.filter(plot => {
     plot != a and plot != b and steps(a, plot) + steps(plot, b) == steps(a, b)
   })
 
-  rivers = between.count(plot => not is_built_up(plot) and plot.gap == "river")
-  railways = between.count(plot => not is_built_up(plot) and plot.gap == "railway")
+  rivers = between.count(plot => not is_built_up(township, plot) and plot.gap == "river")
+  railways = between.count(plot => not is_built_up(township, plot) and plot.gap == "railway")
   rivers + railways == steps(a, b) - 1
-    and rivers * 100 <= township.rules.river
-    and railways * 100 <= township.rules.railway
+    and rivers * township.cell_size <= township.rules.gap_meters["river"]
+    and railways * township.cell_size <= township.rules.gap_meters["railway"]
 }
 
 fn steps(a: Plot, b: Plot) -> Int { (a.row - b.row).abs() + (a.column - b.column).abs() }
@@ -44,45 +51,62 @@ fn layers(township: Township, starts: [Plot], allowed: [Plot]) -> List<List<Plot
 }
 
 fn center_plots(township: Township) -> List<Plot> {
-  dense = township.plots.filter(is_dense)
+  dense = township.plots.filter(plot => is_dense(township, plot))
   dense.filter(plot => {
-    layers(township, [plot], dense).sum(layer => people(layer)) >= township.rules.center_people
+    layers(township, [plot], dense).sum(layer => people(layer)) >= township.rules.center_population
   })
 }
 
 fn people(plots: [Plot]) -> Int { plots.sum(plot => plot.people) }
 
-fn is_home_in(block: Block, plot: Plot) -> Bool {
-  plot.people > 0
-    and block.west <= plot.column < block.east
-    and block.south <= plot.row < block.north
+// Returns the inhabited plots of each village that has any.
+fn homes_by_village(township: Township) -> Map<Text, List<Plot>> {
+  township.plots.filter(plot => plot.people > 0).group_by(plot => {
+    township.owner(plot) else panic("each resident is in a village")
+  })
 }
 
-fn label(township: Township, block: Block, residents: Int, connected: Int) -> Str {
-  rules = township.rules
-  if connected > 0 and connected * 100 >= residents * rules.urban and block.farm <= 30 {
-    return "urban"
-  }
-
-  if residents > 0 and residents >= rules.standalone_people and block.farm <= 10 { return "urban" }
-  if connected > 0 and connected * 100 >= residents * rules.fringe { "fringe" } else { "rural" }
+// Returns the label and the reason, as the table in README.md has them.
+fn verdict(rules: Thresholds, farm: Percent, residents: Int, connected: Int) -> (Str, Str) {
+  is_urban_share =
+    connected > 0 and connected * 100_000_000 >= residents * rules.urban_percent.units
+  is_fringe_share =
+    connected > 0 and connected * 100_000_000 >= residents * rules.fringe_percent.units
+  is_standalone = residents >= rules.standalone_population and farm <= rules.standalone_farm_percent
+  rows = [
+    (residents == 0, ("rural", "no_residents")),
+    (is_urban_share and farm <= rules.urban_farm_percent, ("urban", "connected")),
+    (is_standalone, ("urban", "standalone")),
+    (is_urban_share, ("fringe", "connected_but_farming")),
+    (is_fringe_share, ("fringe", "partly_connected")),
+    (connected > 0, ("rural", "barely_connected")),
+    (connected == 0, ("rural", "not_connected")),
+  ]
+  (rows.first_where(row => row.0) else panic("one of the last two rows applies")).1
 }
 
-test "counts, labels and chains match the model" (seed: u64) {
+test "counts, labels, reasons and chains match the model" (seed: u64) {
   var rng = random.new(seed)
   township = random_township(edit rng)
   classified = census.classify(township.survey(edit rng))
+  ids = township.farms.keys()
+  expect classified.owners.map(owner => owner.map(village => ids[village]))
+    == township.plots.map(plot => township.owner(plot))
+
   settled = layers(township, center_plots(township), township.plots)
-  for village, block in township.blocks {
-    residents = people(township.plots.filter(plot => is_home_in(block, plot)))
-    homes = settled.map(layer => layer.filter(plot => is_home_in(block, plot)))
-    connected = homes.sum(layer => people(layer))
+  all_homes = homes_by_village(township)
+  for village, id in ids {
+    homes = all_homes.get(id) else []
+    reached = settled.map(layer => layer.filter(plot => homes.has(plot)))
+    residents = people(homes)
+    connected = reached.sum(layer => people(layer))
     expect classified.count(village) == labels.Headcount { residents, connected }
-    expect classified.label(village).name == label(township, block, residents, connected)
+    expect (classified.label(village).name, classified.reason(village).name)
+      == verdict(township.rules, township.farms[id], residents, connected)
 
     // The plots were made in the grid's order, so a cell's index is its plot's.
     chain = classified.chain(village)
-    expect chain.map(found => found.links.size) == homes.find_where(layer => not layer.is_empty())
+    expect chain.map(found => found.links.size) == reached.find_where(layer => not layer.is_empty())
     if chain is some(found) {
       var plot = township.plots[found.start]
       expect settled[0].has(plot)
@@ -91,7 +115,7 @@ test "counts, labels and chains match the model" (seed: u64) {
         plot = township.plots[link.to]
       }
 
-      expect is_home_in(block, plot)
+      expect homes.has(plot)
     }
   }
 }
@@ -102,7 +126,7 @@ test "the order of the input changes no label, and no word of an explanation" (s
   first = census.classify(township.survey(edit rng))
   second = census.classify(township.survey(edit rng))
   expect tables.village_labels(first) == tables.village_labels(second)
-  for village in 0..township.blocks.size {
+  for village in 0..township.farms.size {
     expect explanation.explain(first, village) == explanation.explain(second, village)
   }
 }

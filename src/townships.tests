@@ -1,38 +1,41 @@
 // Random townships, in plain numbers that a model can read without the library's help.
 import random { Rng }
 import ./census { Survey }
-import ./grid { Cell, Grid }
+import ./grid { Cell, CellSize, Grid }
+import ./maps { Parcel, Spot, outline, owner_at, random_map, side }
 import ./polygons { Point, Polygon }
 import ./thresholds { Thresholds }
 import ./units { Percent, Position }
 import ./villages { Village, Villages }
 
-const side = 7
+// One cell. `gap` is "" if there's none.
+pub data Plot { column: Int, row: Int, people: Int, built_up: Percent, gap: Text }
 
-// A cell of 100 meters. `gap` is "" if there's none.
-pub data Plot { column: Int, row: Int, people: Int, built_up: Int, gap: Text }
-
-// A rectangular village, which stops just short of `east` and `north`.
-pub data Block { id: Text, west: Int, east: Int, south: Int, north: Int, farm: Int }
-
-pub data Rules {
-  river: Int,
-  railway: Int,
-  center_people: Int,
-  urban: Int,
-  fringe: Int,
-  standalone_people: Int,
+// `origin` is the corner of column 0 and row 0. `farms` has each village's farm share, in the order
+// of their ids.
+pub data Township {
+  cell_size: CellSize,
+  origin: Position,
+  plots: List<Plot>,
+  farms: Map<Text, Percent>,
+  parcels: List<Parcel>,
+  rules: Thresholds,
 }
-
-pub data Township { plots: List<Plot>, blocks: List<Block>, rules: Rules }
 
 fn pick<T: Copy>(edit rng: Rng, choices: [T]) -> T { choices[rng.below(choices.size)] }
 
+// A township may lie across the origin, or far from it.
 pub fn random_township(edit rng: Rng) -> Township {
+  cell_size = pick<CellSize>(edit rng, [1, 25, 100, 333, 2000])
+  corners: List<Int> = [0, -3 * cell_size - 30, 38_500_007, -999_000_000]
+  farms = Map.of_pairs(List.filled_by(6, at => ("v{at}", random_farm_share(edit rng))))
   Township {
+    cell_size,
+    origin: Position { x: pick(edit rng, corners), y: pick(edit rng, corners) },
     plots: random_plots(edit rng),
-    blocks: random_blocks(edit rng),
-    rules: random_rules(edit rng),
+    parcels: random_map(edit rng, farms.keys().map(id => some(id))),
+    farms,
+    rules: random_rules(edit rng, cell_size),
   }
 }
 
@@ -44,7 +47,7 @@ pub fn random_plots(edit rng: Rng) -> List<Plot> {
       column: index % side,
       row: index / side,
       people: pick(edit rng, [0, 0, 10, 10, 20, 99, 100, 100]),
-      built_up: pick(edit rng, [0, 49, 50, 100]),
+      built_up: pick<Percent>(edit rng, [0, 12.5, 49.999999, 50, 100, 100]),
       gap: pick(edit rng, ["", "", "river", "river", "railway", "ridge"]),
     })
   }
@@ -52,83 +55,77 @@ pub fn random_plots(edit rng: Rng) -> List<Plot> {
   plots
 }
 
-// Cuts the land into three bands, and each band in two. Some of the blocks may be empty.
-pub fn random_blocks(edit rng: Rng) -> List<Block> {
-  cuts = [0, rng.between(0, 3), rng.between(3, side), side]
-  var blocks = List<Block>()
-  for band in 0..3 {
-    middle = rng.between(0, side)
-    for (west, east) in [(0, middle), (middle, side)] {
-      farm = pick(edit rng, [10, 11, 30, 31])
-      blocks.push(Block {
-        id: "v{blocks.size}",
-        west,
-        east,
-        south: cuts[band],
-        north: cuts[band + 1],
-        farm,
-      })
-    }
-  }
-
-  blocks
+pub fn random_farm_share(edit rng: Rng) -> Percent {
+  pick<Percent>(edit rng, [10, 10.000001, 30, 30.000001])
 }
 
-fn random_rules(edit rng: Rng) -> Rules {
-  urban = pick(edit rng, [0, 25, 50, 100])
-  Rules {
-    river: pick(edit rng, [0, 100, 199, 200]),
-    railway: pick(edit rng, [0, 100]),
-    center_people: pick(edit rng, [0, 100, 200, 300]),
-    urban,
-    fringe: pick(edit rng, [0, urban / 2, urban]),
-    standalone_people: pick(edit rng, [0, 300, 600]),
+// Each threshold is often exactly on a value that the plots or the villages have, or just past it.
+pub fn random_rules(edit rng: Rng, cell_size: CellSize) -> Thresholds {
+  density = pick(edit rng, [0, 20, 99, 100, 100]) * 1_000_000 / (cell_size * cell_size)
+  river = pick<Int>(edit rng, [0, cell_size, 2 * cell_size - 1, 2 * cell_size])
+  railway = pick<Int>(edit rng, [0, cell_size])
+  shares: List<Percent> = [0, 12.5, 25, 33.333334, 50, 100]
+  urban = rng.below(shares.size)
+  Thresholds {
+    built_up_percent: pick<Percent>(edit rng, [0, 12.5, 12.500001, 50, 50, 50, 100, 100]),
+    gap_meters: Map.of_pairs([("river", u32(river)), ("railway", u32(railway))]),
+    center_density: u32(density + pick(edit rng, [0, 0, 1])),
+    center_population: pick<u32>(edit rng, [0, 100, 200, 300]),
+    urban_percent: shares[urban],
+    urban_farm_percent: pick<Percent>(edit rng, [10, 30, 30]),
+    fringe_percent: shares[rng.between(0, urban)],
+    standalone_population: pick<u32>(edit rng, [0, 300, 600]),
+    standalone_farm_percent: pick<Percent>(edit rng, [10, 10, 30]),
   }
 }
 
-// The township lies across the origin, so that some coordinates are negative.
-fn meters(cells: Int) -> Int { cells * 100 - 330 }
+pub fn Township.owner(self, plot: Plot) -> Text? { owner_at(@parcels, plot.column, plot.row) }
+
+pub fn Township.corner(self, plot: Plot) -> Position {
+  Position { x: @origin.x + plot.column * @cell_size, y: @origin.y + plot.row * @cell_size }
+}
 
 // `rng` chooses the order of everything that has one.
 pub fn Township.survey(self, edit rng: Rng) -> Survey {
   var cells = @plots.map(plot => Cell {
-    corner: Position { x: meters(plot.column), y: meters(plot.row) },
+    corner: @corner(plot),
     population: u32(plot.people),
-    built_up: Percent(plot.built_up),
+    built_up: plot.built_up,
     gap: if plot.gap == "" { none } else { plot.gap },
   })
 
-  var all = @blocks.map(block => block.village(edit rng))
-  var gaps: List<(Text, u32)> = [("river", u32(@rules.river)), ("railway", u32(@rules.railway))]
+  var all = @farms.map((id, farm_percent) => {
+    Village { id, name: id.upper_ascii(), farm_percent, boundary: @boundary(id, edit rng) }
+  })
+
+  var gaps = @rules.gap_meters.map((kind, width) => (kind, width))
   rng.shuffle(edit cells)
   rng.shuffle(edit all)
   rng.shuffle(edit gaps)
-  thresholds = Thresholds {
-    built_up_percent: 50,
-    gap_meters: Map.of_pairs(gaps),
-    center_density: 10_000,
-    center_population: u32(@rules.center_people),
-    urban_percent: Percent(@rules.urban),
-    urban_farm_percent: 30,
-    fringe_percent: Percent(@rules.fringe),
-    standalone_population: u32(@rules.standalone_people),
-    standalone_farm_percent: 10,
-  }
-
-  Survey { grid: Grid.new(100, cells), villages: Villages.new(all), thresholds }
+  thresholds = Thresholds { ..@rules, gap_meters: Map.of_pairs(gaps) }
+  Survey { grid: Grid.new(@cell_size, cells), villages: Villages.new(all), thresholds }
 }
 
-fn Block.village(self, edit rng: Rng) -> Village {
-  corners = [(@west, @south), (@east, @south), (@east, @north), (@west, @north)].map(
-    ((x, y)) => Point { x: meters(x) * 1000, y: meters(y) * 1000 }
-  )
-  first = rng.below(4)
-  var ring = corners[first..] + corners[..first]
-  if rng.chance(0.5) { ring.reverse() }
-  Village {
-    id: @id,
-    name: @id,
-    farm_percent: Percent(@farm),
-    boundary: [Polygon { rings: [ring] }],
+// Draws the village as one polygon, or as two that have some of its parcels each.
+fn Township.boundary(self, id: Str, edit rng: Rng) -> List<Polygon> {
+  var own = @parcels.filter(parcel => parcel.owner == id)
+  rng.shuffle(edit own)
+  parts: List<List<Parcel>> = if rng.chance(0.3) {
+    [own.split_off(own.size / 2), own]
+  } else {
+    [own]
   }
+
+  parts.map(part => Polygon { rings: outline(part).map(spots => @ring(spots, edit rng)) })
+}
+
+fn Township.ring(self, spots: [Spot], edit rng: Rng) -> List<Point> {
+  var ring = spots.map(spot => Point {
+    x: @origin.x * 1000 + spot.x * @cell_size * 250,
+    y: @origin.y * 1000 + spot.y * @cell_size * 250,
+  })
+
+  if rng.chance(0.5) { ring.push(ring[0]) }
+  if rng.chance(0.5) { ring.reverse() }
+  ring
 }
