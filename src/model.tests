@@ -5,7 +5,7 @@ import ./explanation
 import ./labels
 import ./tables
 import ./thresholds { Thresholds }
-import ./townships { Plot, Township, random_township }
+import ./townships { Plot, Township, random_township, random_township_with_margin }
 import ./units { Percent }
 
 fn is_built_up(township: Township, plot: Plot) -> Bool {
@@ -17,19 +17,23 @@ fn is_dense(township: Township, plot: Plot) -> Bool {
   is_built_up(township, plot) and per_km2 >= township.rules.center_density
 }
 
-fn are_neighbors(township: Township, a: Plot, b: Plot) -> Bool {
+pub fn are_neighbors(township: Township, a: Plot, b: Plot) -> Bool {
   if (a.row == b.row) == (a.column == b.column) { return false }
   if not is_built_up(township, a) or not is_built_up(township, b) { return false }
 
-  between = township.plots.filter(plot => {
-    plot != a and plot != b and steps(a, plot) + steps(plot, b) == steps(a, b)
-  })
-
+  between = plots_between(township, a, b)
   rivers = between.count(plot => not is_built_up(township, plot) and plot.gap == "river")
   railways = between.count(plot => not is_built_up(township, plot) and plot.gap == "railway")
   rivers + railways == steps(a, b) - 1
     and rivers * township.cell_size <= township.rules.gap_meters["river"]
     and railways * township.cell_size <= township.rules.gap_meters["railway"]
+}
+
+// They're in the order in which a walk from `a` to `b` would cross them.
+pub fn plots_between(township: Township, a: Plot, b: Plot) -> List<Plot> {
+  township.plots
+    .filter(plot => plot != a and plot != b and steps(a, plot) + steps(plot, b) == steps(a, b))
+    .sorted_by(plot => steps(a, plot))
 }
 
 fn steps(a: Plot, b: Plot) -> Int { (a.row - b.row).abs() + (a.column - b.column).abs() }
@@ -50,24 +54,34 @@ fn layers(township: Township, starts: [Plot], allowed: [Plot]) -> List<List<Plot
   found
 }
 
-fn center_plots(township: Township) -> List<Plot> {
+// Returns the dense plots that are linked with this one, in the order of the township's plots.
+pub fn dense_group(township: Township, start: Plot) -> List<Plot> {
   dense = township.plots.filter(plot => is_dense(township, plot))
-  dense.filter(plot => {
-    layers(township, [plot], dense).sum(layer => people(layer)) >= township.rules.center_population
-  })
+  found = layers(township, [start], dense)
+  dense.filter(plot => found.any(layer => layer.has(plot)))
 }
 
-fn people(plots: [Plot]) -> Int { plots.sum(plot => plot.people) }
+// Returns the centers' plots, then those that are one link from a center, and so on.
+pub fn settled_layers(township: Township) -> List<List<Plot>> {
+  centers = township.plots.filter(plot => {
+    is_dense(township, plot)
+      and people(dense_group(township, plot)) >= township.rules.center_population
+  })
+
+  layers(township, centers, township.plots)
+}
+
+pub fn people(plots: [Plot]) -> Int { plots.sum(plot => plot.people) }
 
 // Returns the inhabited plots of each village that has any.
-fn homes_by_village(township: Township) -> Map<Text, List<Plot>> {
+pub fn homes_by_village(township: Township) -> Map<Text, List<Plot>> {
   township.plots.filter(plot => plot.people > 0).group_by(plot => {
     township.owner(plot) else panic("each resident is in a village")
   })
 }
 
 // Returns the label and the reason, as the table in README.md has them.
-fn verdict(rules: Thresholds, farm: Percent, residents: Int, connected: Int) -> (Str, Str) {
+pub fn verdict(rules: Thresholds, farm: Percent, residents: Int, connected: Int) -> (Str, Str) {
   is_urban_share =
     connected > 0 and connected * 100_000_000 >= residents * rules.urban_percent.units
   is_fringe_share =
@@ -85,15 +99,20 @@ fn verdict(rules: Thresholds, farm: Percent, residents: Int, connected: Int) -> 
   (rows.first_where(row => row.0) else panic("one of the last two rows applies")).1
 }
 
-test "counts, labels, reasons and chains match the model" (seed: u64) {
+test "counts, labels, reasons and chains match the model" (seed: u64, has_margin: Bool) {
   var rng = random.new(seed)
-  township = random_township(edit rng)
+  township = if has_margin {
+    random_township_with_margin(edit rng)
+  } else {
+    random_township(edit rng)
+  }
+
   classified = census.classify(township.survey(edit rng))
   ids = township.farms.keys()
   expect classified.owners.map(owner => owner.map(village => ids[village]))
     == township.plots.map(plot => township.owner(plot))
 
-  settled = layers(township, center_plots(township), township.plots)
+  settled = settled_layers(township)
   all_homes = homes_by_village(township)
   for village, id in ids {
     homes = all_homes.get(id) else []

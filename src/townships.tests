@@ -39,6 +39,19 @@ pub fn random_township(edit rng: Rng) -> Township {
   }
 }
 
+// Some of the land is outside the township, and may still be built-up.
+pub fn random_township_with_margin(edit rng: Rng) -> Township {
+  township = random_township(edit rng)
+  owners = township.farms.keys().map(id => some(id)) + [none]
+  Township { ..township, parcels: random_map(edit rng, owners) }.without_outsiders()
+}
+
+// A survey counts nobody who lives outside the township.
+pub fn Township.without_outsiders(self) -> Township {
+  plots = @plots.map(plot => if @owner(plot) is none { Plot { ..plot, people: 0 } } else { plot })
+  Township { ..self, plots }
+}
+
 pub fn random_plots(edit rng: Rng) -> List<Plot> {
   var plots = List<Plot>()
   for index in 0..side * side {
