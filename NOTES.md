@@ -8,6 +8,7 @@ SPEC.md is a brief, so these were decided here. The owner should check them agai
 3. **Who gets a cell that a boundary cuts?** Here the village that holds the cell's midpoint gets all of its residents. A village that is smaller than a cell may get none.
 4. **May a center lie outside the township?** Only if the villages around it are supplied too, and then they are in the totals, since a resident outside every village is refused.
 5. **Is a redrawn village's new farm share due to the redrawing?** The input can't tell, so a change in the share is reported as a cause of its own, "work".
+6. **What happened on land while it was outside the township?** A survey counts nobody there, so the residents of land that is gained or given up always count as "boundaries". If the grid lists that land, it's believed, and building or clearing there is "growth". So a grid that is clipped to the township must leave the outside cells out, and not fill them with zeros.
 
 ## Rules that must always hold
 1. Every resident is counted in exactly one village.
@@ -32,5 +33,5 @@ SPEC.md is a brief, so these were decided here. The owner should check them agai
 - Also refused: a cell or a village that is listed twice, cells that don't line up, a village that lacks a boundary or a farm share, an unknown setting, and a `fringe_percent` above `urban_percent`.
 - Villages are listed in the order of their ids, as text. A cell of CSV that a spreadsheet would run as a formula gets a `'` before it.
 - Two years' villages are matched by id. One that is in only one year began or ended by "boundaries".
-- "Growth" is any change in the grid, including decline. On land that is inside the township in only one of the years, the whole change counts as "boundaries".
+- "Growth" is any change in the grid, including decline. On land that is inside the township in only one of the years, two things count as "boundaries" instead: its residents, and any cell that the grid doesn't list in the year when it's outside.
 - Two years can't be compared if their cells differ in size or don't line up, or if the earlier boundaries overlap on a cell that the later grid adds.

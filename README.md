@@ -65,7 +65,19 @@ The first row that applies gives a village its label:
 
 `compare` starts from the earlier year, and brings in the later year's grid (**growth**),
 **boundaries**, farm shares (**work**) and **thresholds**, in that order. It reports each step that
-moves a label, even if a later one moves it back. NOTES.md has the finer rules and the open questions.
+moves a label, even if a later one moves it back. A change that needs two of them is put down to the
+later one.
+
+Where the township gains or gives up land, one of the two surveys knows less about it:
+
+- Its residents come and go by **boundaries**, since nobody is counted outside the township. So does
+  a center that needs them.
+- Building on it or clearing it is **growth**, if the grid lists it in the year when it's outside.
+  So list such land, even if it's bare. If it's left out, nothing says what was there, and all that
+  it connects is put down to **boundaries**.
+- A cell that is listed is believed. Leave out land that wasn't surveyed, and don't give it zeros.
+
+NOTES.md has the finer rules and the open questions.
 
 ## The library
 Only src/main.stet touches files. Get a `Survey` from `input.parse`, or build one from `Grid.new`,

@@ -75,22 +75,33 @@ pub fn compare(earlier: Census, later: Census) -> List<History> {
   })
 }
 
-// Returns the later grid, except on land that the township gained or gave up, which stays as it
-// was. Otherwise the people on land that was handed to another township would seem to have moved
-// away.
+// Returns the later land, as a survey on the earlier boundaries would have found it. That's the
+// later grid, except on land that the township gained or gave up. A survey counts nobody outside
+// the township, so there the residents stay as they were, or those who were handed to another
+// township would seem to have moved away. A survey needn't list land outside the township either,
+// and if it didn't, nothing is known to have changed there.
 fn grown_grid(earlier: Census, later: Census) -> Grid {
+  before = earlier.settlements.grid
+  after = later.settlements.grid
   var cells = List<Cell>()
-  was_covered = earlier.villages.coverage(later.settlements.grid)
-  for at, cell in later.settlements.grid.cells {
-    if was_covered[at] == (later.owners[at] is not none) { cells.push(cell) }
+  was_covered = earlier.villages.coverage(after)
+  for at, cell in after.cells {
+    if was_covered[at] == (later.owners[at] is not none) {
+      cells.push(cell)
+    } else if before.find(cell.corner.x, cell.corner.y) is some(same) {
+      cells.push(Cell { ..cell, population: before.cells[same].population })
+    } else if was_covered[at] {
+      cells.push(cell)
+    }
   }
 
-  is_covered = later.villages.coverage(earlier.settlements.grid)
-  for at, cell in earlier.settlements.grid.cells {
-    if is_covered[at] != (earlier.owners[at] is not none) { cells.push(cell) }
+  is_covered = later.villages.coverage(before)
+  for at, cell in before.cells {
+    is_given_up = earlier.owners[at] is not none and not is_covered[at]
+    if is_given_up and after.find(cell.corner.x, cell.corner.y) is none { cells.push(cell) }
   }
 
-  Grid.new(earlier.settlements.grid.cell_size, cells) catch _ {
+  Grid.new(before.cell_size, cells) catch _ {
     panic("the grids line up, and each place is taken from only one of them")
   }
 }

@@ -61,6 +61,45 @@ test "land that the township gives up or gains isn't decline or growth, even wit
   expect summary(part, whole) == ["a 0 210 boundaries", "b 0 0 boundaries"]
 }
 
+// The third cell lies between a's center and c, and is outside the township.
+fn with_corridor_outside(row: Str) -> Survey { survey([row], [strip("a", 0, 2), strip("c", 3, 5)]) }
+
+// Here it's village b.
+fn with_corridor_inside(row: Str) -> Survey {
+  survey([row], [strip("a", 0, 2), strip("b", 2, 3), strip("c", 3, 5)])
+}
+
+test "building on land that the township then gains is growth, and its residents are gained" {
+  expect summary(with_corridor_outside("CC-##"), with_corridor_inside("CC###"))
+    == ["a 0 0 ", "b 0 10 boundaries", "c 0 0 growth"]
+}
+
+test "building on land that the township gives up is growth" {
+  expect summary(with_corridor_inside(each("CC-##", "CC ##")), with_corridor_outside("CC_##"))
+    == ["a 0 0 ", "b 0 0 boundaries", "c 0 0 growth"]
+}
+
+test "clearing land that the township gains or gives up is decline" {
+  expect summary(with_corridor_outside("CC_##"), with_corridor_inside(each("CC-##", "CC ##")))
+    == ["a 0 0 ", "b 0 0 boundaries", "c 0 0 growth"]
+
+  // The clearing cuts off b's own residents too, before they're handed over.
+  expect summary(with_corridor_inside("CC###"), with_corridor_outside("CC-##"))
+    == ["a 0 0 ", "b 0 -10 growth+boundaries", "c 0 0 growth"]
+}
+
+test "land that wasn't surveyed while it was outside isn't taken to have changed" {
+  outside = with_corridor_outside("CC ##")
+  inside = with_corridor_inside("CC###")
+  expect summary(outside, inside) == ["a 0 0 ", "b 0 10 boundaries", "c 0 0 boundaries"]
+  expect summary(inside, outside) == ["a 0 0 ", "b 0 -10 boundaries", "c 0 0 boundaries"]
+}
+
+test "a center that needs the residents of gained land comes with the boundaries" {
+  expect summary(with_corridor_outside(each(" C_##", " C-##")), with_corridor_inside(" CC##"))
+    == ["a 0 0 boundaries", "b 0 100 boundaries", "c 0 0 boundaries"]
+}
+
 test "a renamed village goes by its later name" {
   later = survey([], [Village { ..strip("a", 0, 1), name: "New" }])
   expect compared(survey([], [strip("a", 0, 1)]), later).map(history => history.name) == ["New"]

@@ -25,7 +25,9 @@ pub fn usual_thresholds() -> Thresholds {
 //     C  dense, with 100 residents        ~  river
 //     #  built-up, with 10 residents      =  railway
 //     _  built-up, with no residents      ^  ridge, which may not be bridged
-//     .  farmland, with 10 residents      A space isn't listed.
+//     .  farmland, with 10 residents      -  bare, with no residents
+//
+// A space isn't listed.
 pub fn sketch_cells(rows: [Str]) -> List<Cell> {
   var cells = List<Cell>()
   for row_number, row in rows {
@@ -36,6 +38,7 @@ pub fn sketch_cells(rows: [Str]) -> List<Cell> {
         '#' => Cell { corner, population: 10, built_up: 50 }
         '_' => Cell { corner, population: 0, built_up: 70 }
         '.' => Cell { corner, population: 10, built_up: 49.999999 }
+        '-' => Cell { corner, population: 0, built_up: 0 }
         '~' => Cell { corner, population: 0, built_up: 0, gap: "river" }
         '=' => Cell { corner, population: 0, built_up: 0, gap: "railway" }
         '^' => Cell { corner, population: 0, built_up: 0, gap: "ridge" }
