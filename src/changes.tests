@@ -1,7 +1,10 @@
-import random
+import random { Rng }
 import ./maps { random_map }
+import ./model
 import ./sketches { sketch_cells, strip, survey }
-import ./townships { Township, random_plots, random_rules, random_township }
+import ./townships {
+  Township, random_plots, random_rules, random_township, random_township_with_margin,
+}
 import ./units { Percent }
 import ./villages { Village }
 
@@ -52,6 +55,13 @@ test "villages that are merged or split begin and end by their boundaries" {
   merged = survey(["CC##.."], [strip("c", 0, 6)])
   expect summary(split_at(2, "CC##.."), merged)
     == ["a 0 -200 boundaries", "b 0 -40 boundaries", "c 0 240 boundaries"]
+}
+
+test "growth in the year of a merger or a split is measured on the earlier villages" {
+  expect summary(split_at(3, "CC-###"), survey(["CC####"], [strip("c", 0, 6)]))
+    == ["a 10 -210 boundaries", "b 0 -30 growth+boundaries", "c 0 240 boundaries"]
+  expect summary(survey(["CC-###"], [strip("a", 0, 6)]), split_at(3, "CC####"))
+    == ["a 10 -30 ", "b 0 30 boundaries"]
 }
 
 test "land that the township gives up or gains isn't decline or growth, even with a center on it" {
@@ -153,4 +163,65 @@ test "growth is what would have happened on the earlier boundaries" (seed: u64) 
 
   // Redrawing moves people between villages, and makes none.
   expect histories.sum(history => history.residents_gained(:boundaries)) == 0
+}
+
+fn compared_townships(earlier: Township, later: Township, edit rng: Rng) -> List<History> {
+  compared(earlier.survey(edit rng), later.survey(edit rng))
+}
+
+// What a survey finds of a land that has people outside the township too.
+fn surveyed(land: Township, is_clipped: Bool) -> Township {
+  if is_clipped { land.clipped() } else { land.without_outsiders() }
+}
+
+test "no merger, split or transfer of land is growth by itself" (seed: u64, is_clipped: Bool) {
+  var rng = random.new(seed)
+  land = random_township(edit rng)
+  earlier = surveyed(land.redrawn(edit rng), is_clipped)
+  later = surveyed(land.redrawn(edit rng), is_clipped)
+  for history in compared_townships(earlier, later, edit rng) {
+    expect history.before(:growth) == history.after(:growth)
+  }
+}
+
+test "no growth, inside the township or outside it, is blamed on boundaries" (seed: u64) {
+  var rng = random.new(seed)
+  earlier = random_township_with_margin(edit rng)
+  later = surveyed(earlier.rebuilt(edit rng), rng.chance(0.5))
+  for history in compared_townships(earlier, later, edit rng) {
+    expect history.before(:boundaries) == history.after(:boundaries)
+  }
+}
+
+// Both grids list all the land, and nobody moves on land that is given up, so nothing is unknown.
+test "whatever is redrawn in the same year, growth is what it would have been alone" (seed: u64) {
+  var rng = random.new(seed)
+  earlier = random_township_with_margin(edit rng).fully_listed()
+  var land = earlier.rebuilt(edit rng).redrawn(edit rng).fully_listed()
+  for at, plot in earlier.plots {
+    if not land.covers(plot.column, plot.row) { land.plots[at].people = plot.people }
+  }
+
+  alone = model.outcomes(Township { ..earlier, plots: land.plots }.without_outsiders())
+  for history in compared_townships(earlier, land.without_outsiders(), edit rng) {
+    expect history.after(:growth) == standing_in(alone, history.id)
+  }
+}
+
+fn standing_in(outcomes: Map<Text, model.Outcome>, id: Str) -> Standing? {
+  outcome = try outcomes.get(id)
+  Standing { label: try Label.from_name(outcome.label), residents: outcome.residents }
+}
+
+test "when everything changes at once, each stage matches the model" (seed: u64) {
+  var rng = random.new(seed)
+  earlier = surveyed(random_township_with_margin(edit rng), rng.chance(0.3))
+  later = surveyed(earlier.a_year_later(edit rng), rng.chance(0.3))
+  expected = model.stages(earlier, later).map(model.outcomes)
+  histories = compared_townships(earlier, later, edit rng)
+  expect histories.map(history => history.id)
+    == Set.of(earlier.farms.keys() + later.farms.keys()).keys().sorted()
+  for history in histories {
+    expect history.stages[..] == expected.map(outcomes => standing_in(outcomes, history.id))
+  }
 }

@@ -3,6 +3,7 @@ import random
 import ./census
 import ./explanation
 import ./labels
+import ./maps { side }
 import ./tables
 import ./thresholds { Thresholds }
 import ./townships { Plot, Township, random_township, random_township_with_margin }
@@ -81,7 +82,7 @@ pub fn homes_by_village(township: Township) -> Map<Text, List<Plot>> {
 }
 
 // Returns the label and the reason, as the table in README.md has them.
-pub fn verdict(rules: Thresholds, farm: Percent, residents: Int, connected: Int) -> (Str, Str) {
+fn verdict(rules: Thresholds, farm: Percent, residents: Int, connected: Int) -> (Str, Str) {
   is_urban_share =
     connected > 0 and connected * 100_000_000 >= residents * rules.urban_percent.units
   is_fringe_share =
@@ -99,6 +100,44 @@ pub fn verdict(rules: Thresholds, farm: Percent, residents: Int, connected: Int)
   (rows.first_where(row => row.0) else panic("one of the last two rows applies")).1
 }
 
+pub data Outcome { label: Text, reason: Text, residents: Int, connected: Int }
+
+// Returns each village's outcome, in the order of their ids.
+pub fn outcomes(township: Township) -> Map<Text, Outcome> {
+  settled = settled_layers(township)
+  all_homes = homes_by_village(township)
+  Map.of(township.farms.keys(), id => {
+    homes = all_homes.get(id) else []
+    residents = people(homes)
+    connected = people(homes.filter(plot => settled.any(layer => layer.has(plot))))
+    (label, reason) = verdict(township.rules, township.farms[id], residents, connected)
+    (id, Outcome { label, reason, residents, connected })
+  })
+}
+
+// Returns the township in the earlier year, and then after each cause, as README.md describes them.
+pub fn stages(earlier: Township, later: Township) -> List<Township> {
+  plots = List
+    .filled_by(side * side, at => at)
+    .filter_map(at => grown_plot(earlier, later, at % side, at / side))
+  earlier_work = Map.of(later.farms.keys(), id => (id, earlier.farms.get(id) else later.farms[id]))
+  [
+    earlier,
+    Township { ..earlier, plots },
+    Township { ..later, farms: earlier_work, rules: earlier.rules },
+    Township { ..later, rules: earlier.rules },
+    later,
+  ]
+}
+
+fn grown_plot(earlier: Township, later: Township, column: Int, row: Int) -> Plot? {
+  (before, after) = (earlier.plot_at(column, row), later.plot_at(column, row))
+  if earlier.covers(column, row) == later.covers(column, row) { return after }
+  while_outside = if earlier.covers(column, row) { after } else { before }
+  if while_outside is none { return before }
+  Plot { ..try after, people: before?.people else 0 }
+}
+
 test "counts, labels, reasons and chains match the model" (seed: u64, has_margin: Bool) {
   var rng = random.new(seed)
   township = if has_margin {
@@ -114,14 +153,13 @@ test "counts, labels, reasons and chains match the model" (seed: u64, has_margin
 
   settled = settled_layers(township)
   all_homes = homes_by_village(township)
+  expected = outcomes(township)
   for village, id in ids {
     homes = all_homes.get(id) else []
     reached = settled.map(layer => layer.filter(plot => homes.has(plot)))
-    residents = people(homes)
-    connected = reached.sum(layer => people(layer))
+    Outcome { label, reason, residents, connected } = expected[id]
     expect classified.count(village) == labels.Headcount { residents, connected }
-    expect (classified.label(village).name, classified.reason(village).name)
-      == verdict(township.rules, township.farms[id], residents, connected)
+    expect classified.label(village).name == label and classified.reason(village).name == reason
 
     // The plots were made in the grid's order, so a cell's index is its plot's.
     chain = classified.chain(village)

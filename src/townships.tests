@@ -11,6 +11,8 @@ import ./villages { Village, Villages }
 // One cell. `gap` is "" if there's none.
 pub data Plot { column: Int, row: Int, people: Int, built_up: Percent, gap: Text }
 
+fn Plot.index(self) -> Int { @row * side + @column }
+
 // `origin` is the corner of column 0 and row 0. `farms` has each village's farm share, in the order
 // of their ids.
 pub data Township {
@@ -44,6 +46,46 @@ pub fn random_township_with_margin(edit rng: Rng) -> Township {
   township = random_township(edit rng)
   owners = township.farms.keys().map(id => some(id)) + [none]
   Township { ..township, parcels: random_map(edit rng, owners) }.without_outsiders()
+}
+
+// Draws the township afresh. Villages may end or begin, and land may be gained or given up. Those
+// that remain keep their farm shares, and the plots are left as they are.
+pub fn Township.redrawn(self, edit rng: Rng) -> Township {
+  var farms = copy @farms
+  farms.retain((_, _) => rng.chance(0.7))
+  for at in 0..rng.below(3) { farms["w{at}"] = random_farm_share(edit rng) }
+  owners = farms.keys().map(id => some(id)) + [none]
+  Township { ..self, farms, parcels: random_map(edit rng, owners) }
+}
+
+// Builds on, clears or leaves out about a third of the land, inside the township or outside it.
+pub fn Township.rebuilt(self, edit rng: Rng) -> Township {
+  is_changed = List.filled_by(side * side, _ => rng.chance(0.3))
+  kept = @plots.filter(plot => not is_changed[plot.index()])
+  changed = random_plots(edit rng).filter(plot => is_changed[plot.index()] and rng.chance(0.8))
+  Township { ..self, plots: (kept + changed).sorted_by(plot => plot.index()) }
+}
+
+// Returns the next year's survey, in which all four inputs have changed.
+pub fn Township.a_year_later(self, edit rng: Rng) -> Township {
+  var later = @redrawn(edit rng).rebuilt(edit rng).without_outsiders()
+  for id in later.farms.keys() { later.farms[id] = random_farm_share(edit rng) }
+  Township { ..later, rules: random_rules(edit rng, @cell_size) }
+}
+
+// Lists the land that was left out, as bare.
+pub fn Township.fully_listed(self) -> Township {
+  plots = List.filled_by(side * side, at => {
+    (column, row) = (at % side, at / side)
+    @plot_at(column, row) else Plot { column, row, people: 0, built_up: 0, gap: "" }
+  })
+
+  Township { ..self, plots }
+}
+
+// Leaves the land outside the township out of the grid.
+pub fn Township.clipped(self) -> Township {
+  Township { ..self, plots: @plots.filter(plot => @owner(plot) is not none) }
 }
 
 // A survey counts nobody who lives outside the township.
@@ -93,6 +135,14 @@ pub fn random_rules(edit rng: Rng, cell_size: CellSize) -> Thresholds {
 }
 
 pub fn Township.owner(self, plot: Plot) -> Text? { owner_at(@parcels, plot.column, plot.row) }
+
+pub fn Township.covers(self, column: Int, row: Int) -> Bool {
+  owner_at(@parcels, column, row) is not none
+}
+
+pub fn Township.plot_at(self, column: Int, row: Int) -> Plot? {
+  @plots.first_where(plot => plot.column == column and plot.row == row)
+}
 
 pub fn Township.corner(self, plot: Plot) -> Position {
   Position { x: @origin.x + plot.column * @cell_size, y: @origin.y + plot.row * @cell_size }
