@@ -1,0 +1,172 @@
+// Writes random townships as the four files, in a random order, and checks what is reported.
+import random { Rng }
+import ./census { Census, Survey }
+import ./changes { Cause }
+import ./explanation
+import ./input { Texts }
+import ./labels { Label }
+import ./model { Outcome }
+import ./polygons { Polygon }
+import ./tables
+import ./thresholds { Thresholds }
+import ./townships { Township, random_township_with_margin }
+import ./villages { Village }
+
+fn shuffled<T: Copy>(items: [T], edit rng: Rng) -> List<T> {
+  var all = copy items
+  rng.shuffle(edit all)
+  all
+}
+
+// Shuffles both the rows and the columns.
+fn csv_text(header: [Text], rows: [List<Text>], edit rng: Rng) -> Text {
+  columns = shuffled(List.filled_by(header.size, at => at), edit rng)
+  lines = [copy header] + shuffled(rows, edit rng)
+  lines.map(line => columns.map(at => line[at]).join(",") + "\n").join("")
+}
+
+fn json_array(items: [Text]) -> Text { "[{items.join(", ")}]" }
+
+fn json_object(members: [(Text, Text)], edit rng: Rng) -> Text {
+  "\{" + shuffled(members, edit rng).map(((key, value)) => "\"{key}\": {value}").join(", ") + "}"
+}
+
+// The command wants each kind of gap listed, so the ridges are forbidden by a width of 0.
+fn thresholds_json(rules: Thresholds, edit rng: Rng) -> Text {
+  gaps: List<(Text, Text)> = rules.gap_meters.map((kind, width) => (kind, "{width}"))
+  members: List<(Text, Text)> = [
+    ("built_up_percent", "{rules.built_up_percent}"),
+    ("gap_meters", json_object(gaps + [("ridge", "0")], edit rng)),
+    ("center_density", "{rules.center_density}"),
+    ("center_population", "{rules.center_population}"),
+    ("urban_percent", "{rules.urban_percent}"),
+    ("urban_farm_percent", "{rules.urban_farm_percent}"),
+    ("fringe_percent", "{rules.fringe_percent}"),
+    ("standalone_population", "{rules.standalone_population}"),
+    ("standalone_farm_percent", "{rules.standalone_farm_percent}"),
+  ]
+  json_object(members, edit rng)
+}
+
+fn meters(millimeters: Int) -> Text { (F64(millimeters) / 1000.0).to_fixed(3) }
+
+fn polygon_json(polygon: Polygon) -> Text {
+  json_array(polygon.rings.map(ring => {
+    json_array(ring.map(point => json_array([meters(point.x), meters(point.y)])))
+  }))
+}
+
+fn feature_json(village: Village, edit rng: Rng) -> Text {
+  parts = village.boundary.map(polygon_json)
+  geometry: List<(Text, Text)> = if parts.size == 1 {
+    [("type", `"Polygon"`), ("coordinates", parts[0])]
+  } else {
+    [("type", `"MultiPolygon"`), ("coordinates", json_array(parts))]
+  }
+
+  properties = json_object([("id", "\"{village.id}\""), ("name", "\"{village.name}\"")], edit rng)
+  json_object([("properties", properties), ("geometry", json_object(geometry, edit rng))], edit rng)
+}
+
+fn texts(survey: Survey, edit rng: Rng) -> Texts {
+  cells: List<List<Text>> = survey.grid.cells.map(cell => {
+    ["{cell.corner.x}", "{cell.corner.y}", "{cell.population}", "{cell.built_up}", cell.gap else ""]
+  })
+
+  shares: List<List<Text>> =
+    survey.villages.all.map(village => [village.id, "{village.farm_percent}"])
+  features = survey.villages.all.map(village => feature_json(village, edit rng))
+  rules = thresholds_json(survey.thresholds, edit rng)
+  Texts {
+    settings: json_object(
+      [("cell_size", "{survey.grid.cell_size}"), ("thresholds", rules)],
+      edit rng,
+    ),
+    grid: csv_text(["x", "y", "population", "built_up_percent", "gap"], cells, edit rng),
+    boundaries: json_object([("features", json_array(shuffled(features, edit rng)))], edit rng),
+    farm_shares: csv_text(["id", "farm_percent"], shares, edit rng),
+  }
+}
+
+fn classify_files(township: Township, edit rng: Rng) -> Census {
+  census.classify(input.parse(texts(township.survey(edit rng), edit rng)))
+}
+
+// Returns all that the commands would print about two years.
+fn reports(earlier: Census, later: Census) -> List<Text> {
+  histories = changes.compare(earlier, later)
+  var all: List<Text> = [tables.village_changes(histories), tables.class_changes(histories)]
+  for year in [earlier, later] {
+    all.extend([tables.village_labels(year), tables.class_totals(year)])
+    for village in 0..year.villages.all.size { all.push(explanation.explain(year, village)) }
+  }
+
+  all
+}
+
+test "the order of the files' rows, columns, features and keys changes no report" (seed: u64) {
+  var rng = random.new(seed)
+  earlier = random_township_with_margin(edit rng)
+  later = earlier.a_year_later(edit rng)
+  first = reports(classify_files(earlier, edit rng), classify_files(later, edit rng))
+  second = reports(classify_files(earlier, edit rng), classify_files(later, edit rng))
+  expect first == second
+
+  // Reading the files loses nothing either.
+  expect first
+    == reports(census.classify(earlier.survey(edit rng)), census.classify(later.survey(edit rng)))
+}
+
+// No cell here has a comma or a quote of its own.
+fn rows_of(csv: Str) -> List<Text> { csv.lines()[1..].map(line => line.replace("\"", "")) }
+
+fn class_residents(outcomes: Map<Text, Outcome>, label: Label) -> Int {
+  outcomes.values().filter(outcome => outcome.label == label.name).sum(outcome => outcome.residents)
+}
+
+test "a year's tables match the model" (seed: u64) {
+  var rng = random.new(seed)
+  township = random_township_with_margin(edit rng)
+  classified = classify_files(township, edit rng)
+  outcomes = model.outcomes(township)
+  expect rows_of(tables.village_labels(classified)) == outcomes.map((id, outcome) => {
+    Outcome { label, reason, residents, connected } = outcome
+    farm = township.farms[id].text().without_trailing_zeros()
+    "{id},{id.upper_ascii()},{label},{reason},{residents},{connected},{farm}"
+  })
+
+  classes = Label.all.map(label => {
+    villages = outcomes.count((_, outcome) => outcome.label == label.name)
+    "{label.name},{villages},{class_residents(outcomes, label)}"
+  })
+
+  expect rows_of(tables.class_totals(classified))
+    == classes + ["all,{outcomes.size},{model.people(township.plots)}"]
+}
+
+fn change_row(id: Str, stages: [Map<Text, Outcome>]) -> Text {
+  names: List<Text> = stages.map(outcomes => outcomes.get(id)?.label else "none")
+  people = stages.map(outcomes => outcomes.get(id)?.residents else 0)
+  var causes = List<Text>()
+  for at, cause in ["growth", "boundaries", "work", "thresholds"] {
+    if names[at] != names[at + 1] { causes.push("{cause}: {names[at]} > {names[at + 1]}") }
+  }
+
+  "{id},{id.upper_ascii()},{names[0]},{names[4]},{causes.join("; ")},"
+    + "{people[0]},{people[1] - people[0]},{people[2] - people[1]},{people[4]}"
+}
+
+test "a comparison's tables match the model" (seed: u64) {
+  var rng = random.new(seed)
+  earlier = random_township_with_margin(edit rng)
+  later = earlier.a_year_later(edit rng)
+  histories = changes.compare(classify_files(earlier, edit rng), classify_files(later, edit rng))
+  stages = model.stages(earlier, later).map(model.outcomes)
+  ids = Set.of(earlier.farms.keys() + later.farms.keys()).keys().sorted()
+  expect rows_of(tables.village_changes(histories)) == ids.map(id => change_row(id, stages))
+  expect rows_of(tables.class_changes(histories)) == Label.all.map(label => {
+    people = stages.map(outcomes => class_residents(outcomes, label))
+    gains = List.filled_by(4, at => "{people[at + 1] - people[at]}")
+    "{label.name},{people[0]},{gains.join(",")},{people[4]}"
+  })
+}
