@@ -29,6 +29,9 @@ pub type Census {
   tallies: List<Tally>,
 }
   claim @owners.size == @settlements.grid.cells.size and @tallies.size == @villages.all.size
+  claim every at, owner in @owners {
+    (owner is not none) == villages.covers(@villages.all, @settlements.grid, at)
+  }
 
   // Each village has the residents of its own cells, and together they have everyone.
   claim every village, tally in @tallies {

@@ -1,9 +1,11 @@
 // Tells apart the causes of change between two years. It starts from the earlier year, brings in
 // the later year's inputs one at a time, and labels every village again after each.
+part attribution
+
 import ./census { Census, Survey, Unclaimed }
 import ./grid { Cell, Grid }
 import ./labels { Label }
-import ./villages { VillageError }
+import ./villages { Village, VillageError }
 
 // The causes, in the order in which they're brought in. Growth is any change in the grid, and
 // comes first so that it's measured on the earlier boundaries. The farm shares describe the later
@@ -81,11 +83,22 @@ pub fn compare(earlier: Census, later: Census) -> List<History> {
 // township would seem to have moved away. A survey needn't list land outside the township either,
 // and if it didn't, nothing is known to have changed there.
 fn grown_grid(earlier: Census, later: Census) -> Grid {
+  proved require earlier.settlements.grid.cell_size == later.settlements.grid.cell_size
+  claim if identical(earlier.settlements.grid, later.settlements.grid) {
+    identical(result, earlier.settlements.grid)
+  }
+
+  claim if has_same_land(earlier, later) { identical(result, later.settlements.grid) }
+
   before = earlier.settlements.grid
   after = later.settlements.grid
   var cells = List<Cell>()
   was_covered = earlier.villages.coverage(after)
   for at, cell in after.cells {
+    invariant if identical(before, after) or has_same_land(earlier, later) {
+      identical(cells, after.cells[..at])
+    }
+
     if was_covered[at] == (later.owners[at] is not none) {
       cells.push(cell)
     } else if before.find(cell.corner.x, cell.corner.y) is some(same) {
@@ -97,6 +110,10 @@ fn grown_grid(earlier: Census, later: Census) -> Grid {
 
   is_covered = later.villages.coverage(before)
   for at, cell in before.cells {
+    invariant if identical(before, after) or has_same_land(earlier, later) {
+      identical(cells, after.cells)
+    }
+
     is_given_up = earlier.owners[at] is not none and not is_covered[at]
     if is_given_up and after.find(cell.corner.x, cell.corner.y) is none { cells.push(cell) }
   }
@@ -104,6 +121,16 @@ fn grown_grid(earlier: Census, later: Census) -> Grid {
   Grid.new(before.cell_size, cells) catch _ {
     panic("the grids line up, and each place is taken from only one of them")
   }
+}
+
+// Whether the township gained and gave up none of the cells that either year lists.
+spec fn has_same_land(earlier: Census, later: Census) -> Bool {
+  cover_alike(earlier.villages.all, later.villages.all, earlier.settlements.grid)
+    and cover_alike(earlier.villages.all, later.villages.all, later.settlements.grid)
+}
+
+pub spec fn cover_alike(a: [Village], b: [Village], grid: Grid) -> Bool {
+  every at in 0..grid.cells.size { villages.covers(a, grid, at) == villages.covers(b, grid, at) }
 }
 
 // The earlier boundaries may overlap on a cell that only the later grid lists.

@@ -25,13 +25,16 @@ pub GridError is Shown {
 // The cells are kept in rows from south to north, each from west to east, so nothing that reads a
 // Grid can depend on the order of the input. Other modules refer to a cell by its index here.
 pub type Grid { pub readonly cell_size: CellSize, pub readonly cells: List<Cell> }
-  claim every at in 1..@cells.size { comes_before(@cells[at - 1], @cells[at]) }
+  claim is_in_order(@cells)
 
 pub fn Grid.new(cell_size: CellSize, take cells: List<Cell>) -> Grid {
   // No cell is lost, changed or made up.
   claim if succeeds {
     result.cell_size == cell_size and is_permutation(result.cells, old cells)
   }
+
+  // A grid's own cells make that grid again.
+  claim if succeeds and is_in_order(old cells) { identical(result.cells, old cells) }
 
   cells.sort_with(comes_before)
   for at in 1..cells.size {
@@ -56,6 +59,10 @@ pub fn order_is_ignored(cell_size: CellSize, a: [Cell], b: [Cell]) -> ProofOnly<
   proof_only(identical(first, second))
 }
 
+pub spec fn is_in_order(cells: [Cell]) -> Bool {
+  every at in 1..cells.size { comes_before(cells[at - 1], cells[at]) }
+}
+
 fn comes_before(a: Cell, b: Cell) -> Bool { a.is_before(b.corner.x, b.corner.y) }
 
 fn Cell.is_before(self, x: Int, y: Int) -> Bool {
@@ -75,6 +82,10 @@ pub fn Grid.seek(self, x: Int, y: Int) -> Size {
 pub fn Grid.find(self, x: Int, y: Int) -> Size? {
   claim if result is some(found) {
     found < @cells.size and @cells[found].corner.x == x and @cells[found].corner.y == y
+  }
+
+  claim every at, cell in @cells {
+    if cell.corner.x == x and cell.corner.y == y { result == at }
   }
 
   at = @seek(x, y)

@@ -54,6 +54,11 @@ pub fn order_is_ignored(a: [Village], b: [Village]) -> ProofOnly<Bool> {
 fn comes_before(a: Village, b: Village) -> Bool { a.id < b.id }
 
 pub fn Villages.find(self, id: Str) -> Size? {
+  claim if result is some(found) { found < @all.size and @all[found].id == id }
+  claim every at, village in @all {
+    if village.id == id { result == at }
+  }
+
   at = @all.partition_point(village => village.id < id)
   if @all.get(at)?.id == id { at } else { none }
 }
@@ -62,6 +67,10 @@ pub fn Villages.find(self, id: Str) -> Size? {
 // refused, since any choice between the two villages would be a guess.
 pub fn Villages.owners(self, grid: Grid) -> List<Size?> {
   claim if succeeds { result.size == grid.cells.size }
+
+  claim if succeeds {
+    every at, owner in result { (owner is not none) == covers(@all, grid, at) }
+  }
 
   // A cell's owner is the one village that covers it.
   claim if succeeds {
@@ -90,11 +99,30 @@ pub fn Villages.owners(self, grid: Grid) -> List<Size?> {
   owners
 }
 
+pub spec fn covers(all: [Village], grid: Grid, at: Int) -> Bool {
+  any index in 0..all.size { all[index].cells(grid).has(at) }
+}
+
 // Returns, for each cell, whether any village covers it.
 pub fn Villages.coverage(self, grid: Grid) -> List<Bool> {
+  claim result.size == grid.cells.size
+  claim every at, is_covered in result { is_covered == covers(@all, grid, at) }
+
   var is_covered = List.filled(grid.cells.size, false)
-  for village in @all {
-    for at in village.cells(grid) { is_covered[at] = true }
+  for index, village in @all {
+    invariant every at, found in is_covered {
+      found == any done in 0..index { @all[done].cells(grid).has(at) }
+    }
+
+    spec so_far = is_covered
+    cells = village.cells(grid)
+    for step, at in cells {
+      invariant every other, found in is_covered {
+        found == (so_far[other] or cells[..step].has(other))
+      }
+
+      is_covered[at] = true
+    }
   }
 
   is_covered
