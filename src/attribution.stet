@@ -1,12 +1,18 @@
 // Proves that a comparison tells growth from redrawn boundaries. Nothing here is ever run.
 part of changes
 
-// On one grid, nothing is reported as growth, however the villages are redrawn.
+// On one grid, nothing is reported as growth, however the villages are redrawn. The residents of
+// land that is gained or given up may differ, since only one of the surveys can count them.
 pub fn redrawing_is_not_growth(earlier: Survey, later: Survey) -> ProofOnly<Bool> {
-  proved require identical(earlier.grid, later.grid)
+  proved require differ_only_by_transfers(
+    earlier.grid, later.grid, earlier.villages.all, later.villages.all,
+  )
   claim if succeeds { result }
 
-  histories = compare(census.classify(earlier), census.classify(later))
+  first = census.classify(earlier)
+  second = census.classify(later)
+  histories = compare(first, second)
+  prove has_no_growth(first, second)
   proof_only(every history in histories { history.before(:growth) == history.after(:growth) })
 }
 
@@ -21,6 +27,7 @@ pub fn growth_is_not_redrawing(earlier: Survey, later: Survey) -> ProofOnly<Bool
   histories = compare(first, second)
   proof same_drawing_covers_alike(earlier.villages.all, later.villages.all, earlier.grid)
   proof same_drawing_covers_alike(earlier.villages.all, later.villages.all, later.grid)
+  prove has_same_land(first, second)
   prove identical(grown_grid(first, second), later.grid)
   grown = reclassify(Survey { ..earlier, grid: later.grid })
   redrawn = reclassify(Survey { ..later, thresholds: earlier.thresholds })
@@ -30,7 +37,9 @@ pub fn growth_is_not_redrawing(earlier: Survey, later: Survey) -> ProofOnly<Bool
   }
 
   prove identical(grown.settlements, redrawn.settlements)
-  prove identical(grown.owners, redrawn.owners)
+  proof same_drawing_owns_alike(
+    earlier.villages, later.villages, later.grid, grown.owners, redrawn.owners,
+  )
   prove every history in histories {
     standing(grown, history.id) == standing_with_earlier_work(redrawn, first, history.id)
   } by {
@@ -55,9 +64,62 @@ pub fn growth_is_what_it_would_be_alone(earlier: Survey, later: Survey) -> Proof
   proved require cover_alike(earlier.villages.all, later.villages.all, later.grid)
   claim if succeeds { result }
 
-  histories = compare(census.classify(earlier), census.classify(later))
+  first = census.classify(earlier)
+  second = census.classify(later)
+  histories = compare(first, second)
+  prove has_same_land(first, second)
   alone = census.classify(Survey { ..earlier, grid: later.grid })
   proof_only(every history in histories { history.after(:growth) == standing(alone, history.id) })
+}
+
+// Whether the township gained and gave up none of the cells that either year lists.
+spec fn has_same_land(earlier: Census, later: Census) -> Bool {
+  cover_alike(earlier.villages.all, later.villages.all, earlier.settlements.grid)
+    and cover_alike(earlier.villages.all, later.villages.all, later.settlements.grid)
+}
+
+pub spec fn cover_alike(a: [Village], b: [Village], grid: Grid) -> Bool {
+  every at in 0..grid.cells.size { not changes_hands(a, b, grid, at) }
+}
+
+// Whether the cell is inside the township in just one of the years.
+pub spec fn changes_hands(a: [Village], b: [Village], grid: Grid, at: Int) -> Bool {
+  villages.covers(a, grid, at) != villages.covers(b, grid, at)
+}
+
+spec fn has_no_growth(earlier: Census, later: Census) -> Bool {
+  differ_only_by_transfers(
+    earlier.settlements.grid, later.settlements.grid, earlier.villages.all, later.villages.all,
+  )
+}
+
+// Whether the two grids are the same, apart from the residents of land that changes hands.
+pub spec fn differ_only_by_transfers(
+  before: Grid,
+  after: Grid,
+  a: [Village],
+  b: [Village],
+) -> Bool {
+  before.cells.size == after.cells.size and every at, cell in after.cells {
+    was = before.cells[at]
+    identical(was, Cell { ..cell, population: was.population })
+      and (was.population == cell.population or changes_hands(a, b, after, at))
+  }
+}
+
+// If both years list the later grid's cell `at`, whether `cells` has it as it's later built. Its
+// residents are the later ones, unless it changes hands.
+spec fn has_growth_at(cells: [Cell], earlier: Census, later: Census, at: Int) -> Bool {
+  opaque
+
+  after = later.settlements.grid
+  cell = after.cells.get(at) else return true
+  is_transferred = changes_hands(earlier.villages.all, later.villages.all, after, at)
+  every was in earlier.settlements.grid.cells {
+    if was.corner == cell.corner {
+      cells.has(if is_transferred { Cell { ..cell, population: was.population } } else { cell })
+    }
+  }
 }
 
 proof fn same_drawing_covers_alike(a: [Village], b: [Village], grid: Grid) {
@@ -71,4 +133,25 @@ proof fn same_drawing_stands_alike(earlier: Census, grown: Census, redrawn: Cens
   require identical(grown.settlements, redrawn.settlements)
   require identical(grown.owners, redrawn.owners)
   claim standing(grown, id) == standing_with_earlier_work(redrawn, earlier, id)
+}
+
+proof fn same_drawing_owns_alike(
+  a: Villages,
+  b: Villages,
+  grid: Grid,
+  first: [Size?],
+  second: [Size?],
+) {
+  require are_drawn_alike(a.all, b.all)
+  require a.owners(grid) returns found and identical(found, first)
+  require b.owners(grid) returns found and identical(found, second)
+  claim identical(first, second)
+
+  prove every at, owner in first {
+    if owner is some(index) { b.all[index].cells(grid).has(at) and second[at] == owner }
+  }
+
+  prove every at, owner in second {
+    if owner is some(index) { a.all[index].cells(grid).has(at) and first[at] == owner }
+  }
 }

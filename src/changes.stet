@@ -5,7 +5,7 @@ part attribution
 import ./census { Census, Survey, Unclaimed }
 import ./grid { Cell, Grid }
 import ./labels { Label }
-import ./villages { Village, VillageError }
+import ./villages { Village, VillageError, Villages }
 
 // The causes, in the order in which they're brought in. Growth is any change in the grid, and
 // comes first so that it's measured on the earlier boundaries. The farm shares describe the later
@@ -52,6 +52,20 @@ pub Incomparable is Shown {
 
 // Returns a history for each village of either year, in the order of their ids.
 pub fn compare(earlier: Census, later: Census) -> List<History> {
+  // No village is left out, and each history runs from one year's answer to the other's.
+  claim if succeeds {
+    every village in earlier.villages.all + later.villages.all {
+      any history in result { history.id == village.id }
+    }
+  }
+
+  claim if succeeds {
+    every history in result {
+      history.earlier() == standing(earlier, history.id)
+        and history.later() == standing(later, history.id)
+    }
+  }
+
   if not earlier.settlements.grid.lines_up_with(later.settlements.grid) {
     fail Incomparable.different_cells
   }
@@ -84,20 +98,20 @@ pub fn compare(earlier: Census, later: Census) -> List<History> {
 // and if it didn't, nothing is known to have changed there.
 fn grown_grid(earlier: Census, later: Census) -> Grid {
   proved require earlier.settlements.grid.cell_size == later.settlements.grid.cell_size
-  claim if identical(earlier.settlements.grid, later.settlements.grid) {
-    identical(result, earlier.settlements.grid)
-  }
-
+  claim if has_no_growth(earlier, later) { identical(result, earlier.settlements.grid) }
   claim if has_same_land(earlier, later) { identical(result, later.settlements.grid) }
+  claim every at in 0..later.settlements.grid.cells.size {
+    has_growth_at(result.cells, earlier, later, at)
+  }
 
   before = earlier.settlements.grid
   after = later.settlements.grid
   var cells = List<Cell>()
   was_covered = earlier.villages.coverage(after)
   for at, cell in after.cells {
-    invariant if identical(before, after) or has_same_land(earlier, later) {
-      identical(cells, after.cells[..at])
-    }
+    invariant if has_no_growth(earlier, later) { identical(cells, before.cells[..at]) }
+    invariant if has_same_land(earlier, later) { identical(cells, after.cells[..at]) }
+    invariant every done in 0..at { has_growth_at(cells, earlier, later, done) }
 
     if was_covered[at] == (later.owners[at] is not none) {
       cells.push(cell)
@@ -110,9 +124,9 @@ fn grown_grid(earlier: Census, later: Census) -> Grid {
 
   is_covered = later.villages.coverage(before)
   for at, cell in before.cells {
-    invariant if identical(before, after) or has_same_land(earlier, later) {
-      identical(cells, after.cells)
-    }
+    invariant if has_no_growth(earlier, later) { identical(cells, before.cells) }
+    invariant if has_same_land(earlier, later) { identical(cells, after.cells) }
+    invariant every done in 0..after.cells.size { has_growth_at(cells, earlier, later, done) }
 
     is_given_up = earlier.owners[at] is not none and not is_covered[at]
     if is_given_up and after.find(cell.corner.x, cell.corner.y) is none { cells.push(cell) }
@@ -121,16 +135,6 @@ fn grown_grid(earlier: Census, later: Census) -> Grid {
   Grid.new(before.cell_size, cells) catch _ {
     panic("the grids line up, and each place is taken from only one of them")
   }
-}
-
-// Whether the township gained and gave up none of the cells that either year lists.
-spec fn has_same_land(earlier: Census, later: Census) -> Bool {
-  cover_alike(earlier.villages.all, later.villages.all, earlier.settlements.grid)
-    and cover_alike(earlier.villages.all, later.villages.all, later.settlements.grid)
-}
-
-pub spec fn cover_alike(a: [Village], b: [Village], grid: Grid) -> Bool {
-  every at in 0..grid.cells.size { villages.covers(a, grid, at) == villages.covers(b, grid, at) }
 }
 
 // The earlier boundaries may overlap on a cell that only the later grid lists.

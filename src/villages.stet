@@ -10,7 +10,9 @@ pub data Village {
   boundary: List<Polygon>,
 }
 
-fn Village.cells(self, grid: Grid) -> List<Size> { @boundary.flat_map(part => part.cells(grid)) }
+pub fn Village.cells(self, grid: Grid) -> List<Size> {
+  @boundary.flat_map(part => part.cells(grid))
+}
 
 pub type VillageError = repeated(Text) | overlap(Text, Text, Position)
 
