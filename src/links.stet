@@ -44,12 +44,34 @@ pub spec fn is_along(grid: Grid, from: Int, direction: Direction, steps: Int, to
     and grid.cells[to].corner.y == grid.cells[from].corner.y + direction.dy * steps * grid.cell_size
 }
 
+// Whether the link stops at the first built-up cell that it comes to.
+pub spec fn is_direct(link: Link, grid: Grid, thresholds: Thresholds) -> Bool {
+  opaque
+
+  is_sound(link, grid, thresholds)
+    and every at in link.gap { grid.cells[at].built_up < thresholds.built_up_percent }
+}
+
 // Returns the link from a built-up cell to its neighbor in one direction, if it has one.
 pub fn follow(grid: Grid, thresholds: Thresholds, from: Size, direction: Direction) -> Link? {
   require from < grid.cells.size
   claim if result is some(link) { link.from == from and is_sound(link, grid, thresholds) }
 
+  // No link is missed.
+  claim every link: Link {
+    if link.from == from and link.direction == direction and is_direct(link, grid, thresholds) {
+      result == link
+    }
+  }
+
   var gap = List<Size>()
+  prove every link: Link {
+    if link.from == from and link.direction == direction and is_direct(link, grid, thresholds) {
+      link.cell_after(0) < grid.cells.size
+        and is_along(grid, from, direction, 1, link.cell_after(0))
+    }
+  }
+
   var to = try next_cell(grid, from, direction)
   while thresholds.is_permitted_gap(grid.cells[to]) {
     invariant is_along(grid, from, direction, gap.size + 1, to)
@@ -59,8 +81,32 @@ pub fn follow(grid: Grid, thresholds: Thresholds, from: Size, direction: Directi
         and thresholds.gap_meters.has(kind)
     }
 
+    invariant every link: Link {
+      if link.from == from and link.direction == direction and is_direct(link, grid, thresholds) {
+        gap.size <= link.gap.size
+          and link.gap[..gap.size] == gap
+          and to == link.cell_after(gap.size)
+      }
+    }
+
+    prove every link: Link {
+      if link.from == from and link.direction == direction and is_direct(link, grid, thresholds) {
+        gap.size < link.gap.size
+          and link.cell_after(gap.size + 1) < grid.cells.size
+          and is_along(grid, to, direction, 1, link.cell_after(gap.size + 1))
+      }
+    } by {
+      steps_one_cell(link, gap.size, grid, thresholds)
+    }
+
     gap.push(to)
     to = try next_cell(grid, to, direction)
+  }
+
+  prove every link: Link {
+    if link.from == from and link.direction == direction and is_direct(link, grid, thresholds) {
+      link.gap == gap and link.to == to
+    }
   }
 
   if not thresholds.is_built_up(grid.cells[to]) { return none }
@@ -68,7 +114,22 @@ pub fn follow(grid: Grid, thresholds: Thresholds, from: Size, direction: Directi
   Link { from, direction, gap, to }
 }
 
+spec fn Link.cell_after(self, steps: Int) -> Int {
+  if 0 <= steps < @gap.size { @gap[steps] } else { @to }
+}
+
+proof fn steps_one_cell(link: Link, steps: Int, grid: Grid, thresholds: Thresholds) {
+  claim if is_sound(link, grid, thresholds) and 0 <= steps < link.gap.size {
+    is_along(grid, link.cell_after(steps), link.direction, 1, link.cell_after(steps + 1))
+  }
+}
+
 fn next_cell(grid: Grid, from: Size, direction: Direction) -> Size? {
+  claim if result is some(to) { is_along(grid, from, direction, 1, to) }
+  claim every to in 0..grid.cells.size {
+    if is_along(grid, from, direction, 1, to) { result == to }
+  }
+
   corner = grid.cells[from].corner
   grid.find(corner.x + direction.dx * grid.cell_size, corner.y + direction.dy * grid.cell_size)
 }

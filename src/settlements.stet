@@ -17,6 +17,24 @@ pub type Settlements {
   claim every center in @centers { centers.qualifies(center, @grid, @thresholds) }
   claim are_sound(@routes, @centers, @grid, @thresholds)
 
+  // A settlement holds all of its center, and doesn't stop short of any link.
+  claim every center in @centers {
+    every at in center.cells { is_reached(@routes, at) }
+  }
+  claim every at in 0..@routes.size {
+    if is_reached(@routes, at) { is_spread_from(at, @routes, @grid, @thresholds) }
+  }
+
+spec fn is_reached(routes: [Route?], at: Int) -> Bool {
+  0 <= at < routes.size and routes[at] is not none
+}
+
+spec fn is_spread_from(at: Int, routes: [Route?], grid: Grid, thresholds: Thresholds) -> Bool {
+  every link: Link {
+    if link.from == at and links.is_direct(link, grid, thresholds) { is_reached(routes, link.to) }
+  }
+}
+
 // Each route either starts in its center, or adds one link to a shorter route from that center.
 spec fn are_sound(routes: [Route?], found: [Center], grid: Grid, thresholds: Thresholds) -> Bool {
   routes.size == grid.cells.size and every at in 0..routes.size {
@@ -61,7 +79,24 @@ pub fn grow(take grid: Grid, take thresholds: Thresholds) -> Settlements {
   found = centers.find_all(grid, thresholds)
   var routes = List<Route?>.filled(grid.cells.size, none), queue = List<Size>()
   for center, each_center in found {
-    for at in each_center.cells {
+    invariant every done in found[..center] {
+      every at in done.cells { is_reached(routes, at) }
+    }
+
+    invariant every at in 0..routes.size {
+      if is_reached(routes, at) { queue.has(at) }
+    }
+
+    for step, at in each_center.cells {
+      invariant every done in found[..center] {
+        every cell in done.cells { is_reached(routes, cell) }
+      }
+
+      invariant every cell in each_center.cells[..step] { is_reached(routes, cell) }
+      invariant every cell in 0..routes.size {
+        if is_reached(routes, cell) { queue.has(cell) }
+      }
+
       routes[at] = Route { center, link_count: 0, last_link: none }
       queue.push(at)
     }
@@ -71,10 +106,38 @@ pub fn grow(take grid: Grid, take thresholds: Thresholds) -> Settlements {
   while next < queue.size {
     // A route is never replaced, so the routes that build on it stay sound.
     invariant are_sound(routes, found, grid, thresholds)
+    invariant every center in found {
+      every at in center.cells { is_reached(routes, at) }
+    }
+
+    invariant every at in 0..routes.size {
+      if is_reached(routes, at) { queue.has(at) }
+    }
+
+    invariant every done in 0..next { is_spread_from(queue[done], routes, grid, thresholds) }
 
     from = queue[next]
     Route { center, link_count, .. } = routes[from] else panic("a cell in the queue has a route")
-    for direction in Direction.all {
+    spec routes_before = routes
+    spec queue_before = queue
+    for turn, direction in Direction.all {
+      invariant every at in 0..routes.size {
+        if is_reached(routes_before, at) { is_reached(routes, at) }
+      }
+
+      invariant queue_before.is_prefix_of(queue)
+      invariant every at in 0..routes.size {
+        if is_reached(routes, at) { queue.has(at) }
+      }
+
+      invariant every link: Link {
+        if link.from == from
+            and Int(link.direction) < turn
+            and links.is_direct(link, grid, thresholds) {
+          is_reached(routes, link.to)
+        }
+      }
+
       invariant routes[from] is some(route)
         and route.center == center
         and route.link_count == link_count
