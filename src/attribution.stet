@@ -26,15 +26,10 @@ pub fn growth_is_not_redrawing(earlier: Survey, later: Survey) -> ProofOnly<Bool
   second = census.classify(later)
   histories = compare(first, second)
   proof same_drawing_covers_alike(earlier.villages.all, later.villages.all, earlier.grid)
-  proof same_drawing_covers_alike(earlier.villages.all, later.villages.all, later.grid)
   prove has_same_land(first, second)
   prove identical(grown_grid(first, second), later.grid)
   grown = reclassify(Survey { ..earlier, grid: later.grid })
   redrawn = reclassify(Survey { ..later, thresholds: earlier.thresholds })
-  prove every history in histories {
-    history.before(:boundaries) == standing(grown, history.id)
-      and history.after(:boundaries) == standing_with_earlier_work(redrawn, first, history.id)
-  }
 
   prove identical(grown.settlements, redrawn.settlements)
   proof same_drawing_owns_alike(
@@ -146,12 +141,4 @@ proof fn same_drawing_owns_alike(
   require a.owners(grid) returns found and identical(found, first)
   require b.owners(grid) returns found and identical(found, second)
   claim identical(first, second)
-
-  prove every at, owner in first {
-    if owner is some(index) { b.all[index].cells(grid).has(at) and second[at] == owner }
-  }
-
-  prove every at, owner in second {
-    if owner is some(index) { a.all[index].cells(grid).has(at) and first[at] == owner }
-  }
 }

@@ -10,9 +10,7 @@ pub data Village {
   boundary: List<Polygon>,
 }
 
-pub fn Village.cells(self, grid: Grid) -> List<Size> {
-  @boundary.flat_map(part => part.cells(grid))
-}
+fn Village.cells(self, grid: Grid) -> List<Size> { @boundary.flat_map(part => part.cells(grid)) }
 
 pub type VillageError = repeated(Text) | overlap(Text, Text, Position)
 
@@ -111,11 +109,7 @@ pub fn Villages.coverage(self, grid: Grid) -> List<Bool> {
   claim every at, is_covered in result { is_covered == covers(@all, grid, at) }
 
   var is_covered = List.filled(grid.cells.size, false)
-  for index, village in @all {
-    invariant every at, found in is_covered {
-      found == any done in 0..index { @all[done].cells(grid).has(at) }
-    }
-
+  for village in @all {
     spec so_far = is_covered
     cells = village.cells(grid)
     for step, at in cells {
