@@ -18,15 +18,19 @@ pub type Settlements {
   claim are_sound(@routes, @centers, @grid, @thresholds)
 
   // A settlement holds all of its center, and doesn't stop short of any link.
-  claim every center in @centers {
-    every at in center.cells { is_reached(@routes, at) }
-  }
+  claim holds_centers(@routes, @centers)
   claim every at in 0..@routes.size {
     if is_reached(@routes, at) { is_spread_from(at, @routes, @grid, @thresholds) }
   }
 
 spec fn is_reached(routes: [Route?], at: Int) -> Bool {
   0 <= at < routes.size and routes[at] is not none
+}
+
+spec fn holds_centers(routes: [Route?], found: [Center]) -> Bool {
+  every center in found {
+    every at in center.cells { is_reached(routes, at) }
+  }
 }
 
 spec fn is_spread_from(at: Int, routes: [Route?], grid: Grid, thresholds: Thresholds) -> Bool {
@@ -79,23 +83,11 @@ pub fn grow(take grid: Grid, take thresholds: Thresholds) -> Settlements {
   found = centers.find_all(grid, thresholds)
   var routes = List<Route?>.filled(grid.cells.size, none), queue = List<Size>()
   for center, each_center in found {
-    invariant every done in found[..center] {
-      every at in done.cells { is_reached(routes, at) }
-    }
-
-    invariant every at in 0..routes.size {
-      if is_reached(routes, at) { queue.has(at) }
-    }
+    invariant holds_centers(routes, found[..center]) and is_queued(routes, queue)
 
     for step, at in each_center.cells {
-      invariant every done in found[..center] {
-        every cell in done.cells { is_reached(routes, cell) }
-      }
-
+      invariant holds_centers(routes, found[..center]) and is_queued(routes, queue)
       invariant every cell in each_center.cells[..step] { is_reached(routes, cell) }
-      invariant every cell in 0..routes.size {
-        if is_reached(routes, cell) { queue.has(cell) }
-      }
 
       routes[at] = Route { center, link_count: 0, last_link: none }
       queue.push(at)
@@ -104,56 +96,63 @@ pub fn grow(take grid: Grid, take thresholds: Thresholds) -> Settlements {
 
   var next = 0
   while next < queue.size {
-    // A route is never replaced, so the routes that build on it stay sound.
     invariant are_sound(routes, found, grid, thresholds)
-    invariant every center in found {
-      every at in center.cells { is_reached(routes, at) }
-    }
-
-    invariant every at in 0..routes.size {
-      if is_reached(routes, at) { queue.has(at) }
-    }
-
+    invariant holds_centers(routes, found) and is_queued(routes, queue)
     invariant every done in 0..next { is_spread_from(queue[done], routes, grid, thresholds) }
 
-    from = queue[next]
-    Route { center, link_count, .. } = routes[from] else panic("a cell in the queue has a route")
-    spec routes_before = routes
-    spec queue_before = queue
-    for turn, direction in Direction.all {
-      invariant every at in 0..routes.size {
-        if is_reached(routes_before, at) { is_reached(routes, at) }
-      }
-
-      invariant queue_before.is_prefix_of(queue)
-      invariant every at in 0..routes.size {
-        if is_reached(routes, at) { queue.has(at) }
-      }
-
-      invariant every link: Link {
-        if link.from == from
-            and Int(link.direction) < turn
-            and links.is_direct(link, grid, thresholds) {
-          is_reached(routes, link.to)
-        }
-      }
-
-      invariant routes[from] is some(route)
-        and route.center == center
-        and route.link_count == link_count
-
-      link = links.follow(grid, thresholds, from, direction) else continue
-      to = link.to
-      if routes[to] is none {
-        routes[to] = Route { center, link_count: link_count + 1, last_link: link }
-        queue.push(to)
-      }
-    }
-
+    spread(queue[next], edit routes, edit queue, found, grid, thresholds)
     next += 1
   }
 
   Settlements { grid, thresholds, centers: found, routes }
+}
+
+// Gives a route to each neighbor of `from` that has none, and adds it to the queue.
+fn spread(
+  from: Size,
+  edit routes: [Route?],
+  edit queue: List<Size>,
+  found: [Center],
+  grid: Grid,
+  thresholds: Thresholds,
+) {
+  proved require are_sound(routes, found, grid, thresholds) and is_queued(routes, queue)
+  claim are_sound(routes, found, grid, thresholds) and is_queued(routes, queue)
+  claim keeps_reach(routes, old routes) and (old queue).is_prefix_of(queue)
+  claim is_spread_from(from, routes, grid, thresholds)
+
+  Route { center, link_count, .. } = routes[from] else panic("a cell in the queue has a route")
+  for turn, direction in Direction.all {
+    // A route is never replaced, so the routes that build on it stay sound.
+    invariant are_sound(routes, found, grid, thresholds) and is_queued(routes, queue)
+    invariant keeps_reach(routes, old routes) and (old queue).is_prefix_of(queue)
+    invariant routes[from] is some(route)
+      and route.center == center
+      and route.link_count == link_count
+    invariant every link: Link {
+      is_tried = link.from == from and Int(link.direction) < turn
+      if is_tried and links.is_direct(link, grid, thresholds) { is_reached(routes, link.to) }
+    }
+
+    link = links.follow(grid, thresholds, from, direction) else continue
+    to = link.to
+    if routes[to] is none {
+      routes[to] = Route { center, link_count: link_count + 1, last_link: link }
+      queue.push(to)
+    }
+  }
+}
+
+spec fn is_queued(routes: [Route?], queue: [Size]) -> Bool {
+  every at in 0..routes.size {
+    if is_reached(routes, at) { queue.has(at) }
+  }
+}
+
+spec fn keeps_reach(routes: [Route?], before: [Route?]) -> Bool {
+  every at in 0..before.size {
+    if is_reached(before, at) { is_reached(routes, at) }
+  }
 }
 
 // Returns the number of links between a cell and its nearest center, or none if the cell isn't
