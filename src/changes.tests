@@ -225,3 +225,13 @@ test "when everything changes at once, each stage matches the model" (seed: u64)
     expect history.stages[..] == expected.map(outcomes => standing_in(outcomes, history.id))
   }
 }
+
+// A wrong cell seldom moves a label, so this looks at the cells themselves.
+test "growth is measured on the cells that the model gives" (seed: u64) {
+  var rng = random.new(seed)
+  earlier = surveyed(random_township_with_margin(edit rng), rng.chance(0.3))
+  later = surveyed(earlier.a_year_later(edit rng), rng.chance(0.3))
+  grown =
+    grown_grid(census.classify(earlier.survey(edit rng)), census.classify(later.survey(edit rng)))
+  expect grown.cells == model.stages(earlier, later)[1].survey(edit rng).grid.cells
+}
