@@ -99,22 +99,52 @@ pub fn print_labels(survey: Survey) {
 ```
 
 ## What's proved
-These hold whenever the library accepts a survey and returns an answer.
+These hold whenever the library accepts its input and returns an answer. They start from its lists of
+cells and villages, and end at the values that it returns.
 
+**Counts**
 - Every resident of the grid is counted in exactly one village, which is the only one that was found
   to cover their cell. Finding the cells inside a boundary is only tested.
-- The urban, fringe and rural totals add up to the whole population, and to the number of villages.
-- A village that is urban by connection, or is fringe, has an unbroken chain from a qualifying center
-  to a cell where some of its residents live. Each link runs straight, ends on built-up land, and
-  crosses only permitted kinds of gap, within their widths.
-- Cells or villages that are given in another order make an identical grid or list of villages, which
-  is all that the labeling sees of them.
+- A village's connected count is just the residents of its cells inside a settlement, so it's never
+  more than its residents.
+- Each class's total is the number and the residents of the villages with that label. The three add
+  up to the whole population, and to the number of villages.
+
+**Settlements and labels**
+- A settlement holds its center and every cell that links lead to from there, and each of its cells
+  has a chain. Each center that was found qualifies. That none is missed is only tested.
+- A village has a chain exactly when some of its residents are connected, as they are if it's urban by
+  connection or fringe. The chain leads unbroken from a qualifying center to a cell where some of
+  them live. Each link runs straight, ends on built-up land, and crosses only permitted kinds of gap,
+  within their widths.
 - An empty village is rural, and one with nobody connected is rural unless it's standalone. With the
   same residents, having more of them connected or fewer farming never lowers a label.
+- Cells or villages that are given in another order make an identical grid or list of villages, which
+  is all that labeling and comparing see of them.
+
+**Two years**
+- Each village of either year is reported, starting and ending with its own years' labels and counts.
+- If the grid is the same, no change is put down to growth, however the villages are redrawn. That
+  still holds if the grids differ only in the residents of land that was gained or given up.
+- If the villages' ids and boundaries are the same, no change is put down to boundaries.
+- If both change, but the township gains and gives up no listed cell, growth is exactly what the later
+  grid would have done alone.
+- The grid that is made for measuring growth has the later building on every cell that both years
+  list, even one that was gained or given up. Such a cell keeps its earlier residents.
 
 ## What's only tested
-- That valid input is accepted, that every center and connected resident is found, that chains are
-  the shortest, and that labels follow the table. Random townships are compared with a plain model.
-- That the order of a boundary's points, or of the kinds of gap, changes nothing.
-- The comparison of two years.
-- Reading the files and writing the reports. A script runs each command on a million cells.
+Random townships are compared with a plain model. They vary in cell size, position and every
+threshold, and their villages have slanted edges, holes and separate parts.
+
+- That valid input is accepted, that each cell's village and every center are found, that chains are
+  the shortest, and that labels and reasons follow the table.
+- Years in which land is gained or given up while the grid changes too, or is listed in only one of
+  them. So are the steps for work and thresholds, and the list of causes that's made from the steps.
+- That the order of the files' rows, columns, features and keys, of a boundary's points, or of the
+  kinds of gap, changes no report, of one year or of two.
+- Reading the files and writing the reports. The tables are compared with the model, and each chain
+  that `explain` prints is followed over its township. The rest of `explain` is tested on examples.
+- A script runs each command on a million cells.
+
+The program isn't proved never to panic. Its indexes, its arithmetic and the ranges of its input are
+checked at run time, wherever the compiler couldn't rule a mistake out.
