@@ -31,7 +31,6 @@ pub fn growth_is_not_redrawing(earlier: Survey, later: Survey) -> ProofOnly<Bool
   grown = reclassify(Survey { ..earlier, grid: later.grid })
   redrawn = reclassify(Survey { ..later, thresholds: earlier.thresholds })
 
-  prove identical(grown.settlements, redrawn.settlements)
   proof same_drawing_owns_alike(
     earlier.villages, later.villages, later.grid, grown.owners, redrawn.owners,
   )

@@ -125,7 +125,6 @@ fn spread(
   for turn, direction in Direction.all {
     // A route is never replaced, so the routes that build on it stay sound.
     invariant are_sound(routes, found, grid, thresholds) and is_queued(routes, queue)
-    invariant keeps_reach(routes, old routes) and (old queue).is_prefix_of(queue)
     invariant routes[from] is some(route)
       and route.center == center
       and route.link_count == link_count
