@@ -16,7 +16,7 @@ SPEC.md is a brief, so these were decided here. The owner should check them agai
 3. A village that is urban by connection has a chain of neighbors that leads to a qualifying center.
 4. A chain crosses only the gaps that the thresholds permit, and none that is too wide.
 5. The order of the input never changes a label.
-6. Redrawing boundaries is never reported as growth, and growth is never blamed on boundaries.
+6. Redrawing boundaries is never reported as growth, and growth is never blamed on boundaries. Question 6 says what the input can't tell.
 
 ## Other rules
 - A midpoint that is exactly on a boundary goes to the village on its east, or on its north if the boundary runs from west to east. Boundaries are rounded to the millimeter first.

@@ -148,6 +148,13 @@ fn reclassify(take survey: Survey) -> Census {
 }
 
 fn standing(stage: Census, id: Str) -> Standing? {
+  claim (result is not none) == stage.villages.all.any(found => found.id == id)
+  claim every at, found in stage.villages.all {
+    if found.id == id {
+      result == Standing { label: stage.label(at), residents: stage.count(at).residents }
+    }
+  }
+
   village = try stage.villages.find(id)
   Standing { label: stage.label(village), residents: stage.count(village).residents }
 }

@@ -158,6 +158,7 @@ spec fn keeps_reach(routes: [Route?], before: [Route?]) -> Bool {
 // inside a settlement.
 pub fn Settlements.distance(self, cell: Size) -> Size? {
   require cell < @grid.cells.size
+  claim (result is not none) == is_reached(@routes, cell)
 
   @routes[cell]?.link_count
 }
