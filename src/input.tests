@@ -62,6 +62,14 @@ test "each village needs exactly one boundary and one farm share" {
   expect complaint(:boundaries, "102", "101") == "boundaries.geojson: village 101 is listed twice"
 }
 
+// Mapping programs write a shape that was lost as an empty list, or collapse it to a point.
+test "a village whose boundary is empty is refused" {
+  marsh = "[[[500700, 3400000], [500800, 3400000], [500800, 3400100], [500700, 3400100], "
+    + "[500700, 3400000]]]"
+  expect complaint(:boundaries, marsh, each("[]", "[[[7, 7], [7, 7], [7, 7], [7, 7]]]"))
+    == "boundaries.geojson: village 107 has an empty boundary"
+}
+
 // Changes one byte of one file, or truncates the file there.
 test "damaged input is refused or classified, and never crashes or hangs" (
   file: File,
