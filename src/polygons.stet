@@ -12,6 +12,15 @@ pub data Point { x: Millimeters, y: Millimeters }
 // first, and may run either way around.
 pub data Polygon { rings: List<List<Point>> }
 
+// Whether there's no ring that could enclose land, because each is at most a point or a line.
+pub fn Polygon.is_empty(self) -> Bool { @rings.all(ring => is_straight(ring)) }
+
+fn is_straight(ring: [Point]) -> Bool {
+  a = ring.first() else return true
+  b = ring.first_where(point => point != a) else return true
+  ring.all(c => i128(b.x - a.x) * (c.y - a.y) == i128(b.y - a.y) * (c.x - a.x))
+}
+
 // Returns the indexes of the cells that are inside, in the grid's order.
 pub fn Polygon.cells(self, grid: Grid) -> List<Size> {
   heights = @rings.flat_map(ring => ring.map(point => Int(point.y)))

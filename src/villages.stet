@@ -10,6 +10,8 @@ pub data Village {
   boundary: List<Polygon>,
 }
 
+fn Village.has_boundary(self) -> Bool { @boundary.any(part => not part.is_empty()) }
+
 fn Village.cells(self, grid: Grid) -> List<Size> { @boundary.flat_map(part => part.cells(grid)) }
 
 pub type VillageError = repeated(Text) | overlap(Text, Text, Position)
@@ -27,6 +29,9 @@ pub VillageError is Shown {
 // order of the input. Other modules refer to a village by its index here.
 pub type Villages { pub readonly all: List<Village> }
   claim every at in 1..@all.size { comes_before(@all[at - 1], @all[at]) }
+
+  // A village whose shape was lost would pass for a rural one where nobody lives.
+  claim every village in @all { village.has_boundary() }
 
 pub fn Villages.new(take all: List<Village>) -> Villages {
   // No village is lost, changed or made up.

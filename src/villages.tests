@@ -1,3 +1,4 @@
+import ./polygons { Point }
 import ./sketches { columns, sketch, strip }
 
 test "each cell goes to the village that covers it" {
@@ -22,4 +23,29 @@ test "villages that overlap are refused" {
 
 test "an id that is used twice is refused" {
   expect Villages.new([strip("a", 0, 1), strip("b", 1, 2), strip("a", 2, 3)]) fails :repeated("a")
+}
+
+type Small = Int where -9 <= it <= 9
+type Span = Int where 1 <= it <= 100_000_000_000
+
+// The three corners are on one line exactly when `lift` is 0, however long or slanted it is.
+test "a boundary is refused if it's only points and lines, and accepted if it's any wider" (
+  run: Span,
+  rise: Small,
+  lines: List<List<Small>>,
+  lift: Small,
+) {
+  flat = lines.map(steps => Polygon {
+    rings: [steps.map(step => Point { x: step * run, y: step * rise })],
+  })
+
+  corners = [Point { x: 0, y: 0 }, Point { x: run, y: rise }, Point { x: -run, y: lift - rise }]
+  village = strip("a", 0, 1)
+  expect Villages.new([Village { ..village, boundary: flat }]) fails _
+  with_sliver = Village { ..village, boundary: flat + [Polygon { rings: [copy corners[..]] }] }
+  if lift == 0 {
+    expect Villages.new([with_sliver]) fails _
+  } else {
+    expect Villages.new([with_sliver]).all == [with_sliver]
+  }
 }
