@@ -31,6 +31,7 @@ SPEC.md is a brief, so these were decided here. The owner should check them agai
 - All of a village's residents count toward its class, whether or not they're connected.
 - The command refuses a kind of gap that `gap_meters` doesn't list, in case it's misspelled. A width of 0 forbids a kind. In the library, a kind that isn't listed is never bridged.
 - Also refused: a cell or a village that is listed twice, cells that don't line up, a village that lacks a boundary or a farm share, an unknown setting, and a `fringe_percent` above `urban_percent`.
+- A boundary that is empty, or is only points and straight lines, counts as lacking.
 - Villages are listed in the order of their ids, as text. A cell of CSV that a spreadsheet would run as a formula gets a `'` before it.
 - Two years' villages are matched by id. One that is in only one year began or ended by "boundaries".
 - "Growth" is any change in the grid, including decline. On land that is inside the township in only one of the years, two things count as "boundaries" instead: its residents, and any cell that the grid doesn't list in the year when it's outside.

@@ -169,7 +169,14 @@ pub fn Township.survey(self, edit rng: Rng) -> Survey {
   Survey { grid: Grid.new(@cell_size, cells), villages: Villages.new(all), thresholds }
 }
 
-// Draws the village as one polygon, or as two that have some of its parcels each.
+// This is a millimeter across, and holds no cell's midpoint.
+fn Township.speck(self) -> Polygon {
+  (x, y) = (@origin.x * 1000, @origin.y * 1000)
+  Polygon { rings: [[Point { x, y }, Point { x: x + 1, y }, Point { x, y: y + 1 }]] }
+}
+
+// Draws the village as one polygon, or as two that have some of its parcels each. With no parcels,
+// it's a speck.
 fn Township.boundary(self, id: Str, edit rng: Rng) -> List<Polygon> {
   var own = @parcels.filter(parcel => parcel.owner == id)
   rng.shuffle(edit own)
@@ -179,6 +186,7 @@ fn Township.boundary(self, id: Str, edit rng: Rng) -> List<Polygon> {
     [own]
   }
 
+  if parts.all(part => part.is_empty()) { return [@speck()] }
   parts.map(part => Polygon { rings: outline(part).map(spots => @ring(spots, edit rng)) })
 }
 

@@ -14,12 +14,13 @@ fn Village.has_boundary(self) -> Bool { @boundary.any(part => not part.is_empty(
 
 fn Village.cells(self, grid: Grid) -> List<Size> { @boundary.flat_map(part => part.cells(grid)) }
 
-pub type VillageError = repeated(Text) | overlap(Text, Text, Position)
+pub type VillageError = repeated(Text) | empty_boundary(Text) | overlap(Text, Text, Position)
 
 pub VillageError is Shown {
   fn text(self) -> Text {
     match self {
       :repeated(id) => "village {id} is listed twice"
+      :empty_boundary(id) => "village {id} has an empty boundary"
       :overlap(a, b, corner) => "villages {a} and {b} both cover the cell at {corner}"
     }
   }
@@ -40,6 +41,10 @@ pub fn Villages.new(take all: List<Village>) -> Villages {
   all.sort_with(comes_before)
   for at in 1..all.size {
     if not comes_before(all[at - 1], all[at]) { fail VillageError.repeated(all[at].id) }
+  }
+
+  for village in all {
+    if not village.has_boundary() { fail VillageError.empty_boundary(village.id) }
   }
 
   Villages { all }

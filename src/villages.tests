@@ -41,10 +41,10 @@ test "a boundary is refused if it's only points and lines, and accepted if it's 
 
   corners = [Point { x: 0, y: 0 }, Point { x: run, y: rise }, Point { x: -run, y: lift - rise }]
   village = strip("a", 0, 1)
-  expect Villages.new([Village { ..village, boundary: flat }]) fails _
+  expect Villages.new([Village { ..village, boundary: flat }]) fails :empty_boundary("a")
   with_sliver = Village { ..village, boundary: flat + [Polygon { rings: [copy corners[..]] }] }
   if lift == 0 {
-    expect Villages.new([with_sliver]) fails _
+    expect Villages.new([with_sliver]) fails :empty_boundary("a")
   } else {
     expect Villages.new([with_sliver]).all == [with_sliver]
   }
