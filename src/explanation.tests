@@ -15,6 +15,13 @@ test "a chain names each kind of gap, and land that is in no village" {
 
 test "a share is rounded down" { expect explained("CC___##.", 1).contains("20 (66.66%)") }
 
+test "a share that meets a threshold of two thirds isn't shown below it" {
+  var year = survey(["CC##."], [strip("a", 0, 2), strip("b", 2, 5)])
+  year.thresholds.urban_percent = 66.666
+  text = explain(census.classify(year), 1)
+  expect text.starts_with("B (b) is urban") and text.contains("20 (66.666666%)  >= 66.666%")
+}
+
 test "a village with no residents has no share and no chain" {
   text = explained("CC", 1)
   expect text.starts_with("B (b) is rural: no inhabited cell has its midpoint in the village.\n")
