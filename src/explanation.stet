@@ -3,12 +3,11 @@ import printf
 import unicode
 import ./census { Census }
 import ./grid { Grid }
-import ./labels { Reason }
+import ./labels { Headcount, Reason }
 import ./links { Link }
 import ./settlements { Chain }
-import ./units { Percent }
-
-type TwoPlaces = Decimal(2)
+import ./thresholds { Thresholds }
+import ./units { SixPlaces }
 
 pub fn explain(census: Census, village: Size) -> Text {
   require village < census.villages.all.size
@@ -33,11 +32,7 @@ table sentence(reason: Reason) -> Str {
 fn describe_measures(census: Census, village: Size) -> Text {
   count = census.count(village)
   limits = census.settlements.thresholds
-
-  // Rounding down keeps a share that just misses a threshold from seeming to meet it.
-  share = TwoPlaces.from_ratio(count.connected * 100, count.residents, :down)
-      .map(rounded => " ({rounded.text().without_trailing_zeros()}%)")
-    else ""
+  share = shown_share(count, limits).map(shown => " ({percent(shown)})") else ""
   rows: List<List<Text>> = [
     ["", "has", "urban", "urban by itself", "fringe"],
     ["residents", "{count.residents}", "", ">= {limits.standalone_population}"],
@@ -58,7 +53,20 @@ fn describe_measures(census: Census, village: Size) -> Text {
   unicode.format_table(rows, [])
 }
 
-fn percent(value: Percent) -> Text { "{value.text().without_trailing_zeros()}%" }
+// Returns the connected share as it's printed, or none if there are no residents.
+fn shown_share(count: Headcount, limits: Thresholds) -> SixPlaces? {
+  // Rounding never makes it seem to meet a threshold that it misses, or to miss one that it meets.
+  claim if result is some(shown) {
+    every least in [limits.urban_percent, limits.fringe_percent] {
+      (shown >= least) == (count.connected * 100_000_000 >= count.residents * least.units)
+    }
+  }
+
+  exact = try SixPlaces.from_ratio(count.connected * 100, count.residents, :down)
+  exact.round(2, :down)
+}
+
+fn percent(value: SixPlaces) -> Text { "{value.text().without_trailing_zeros()}%" }
 
 fn describe_chain(census: Census, chain: Chain) -> Text {
   land = census.settlements.grid
