@@ -27,6 +27,7 @@ SPEC.md is a brief, so these were decided here. The owner should check them agai
 - A center may span a bridged gap.
 - A chain may pass through any village, whatever its label, and over empty land that is in none.
 - A village's chain is the one with the fewest links to any of its inhabited cells. Ties go by position on the map.
+- `explain` rounds the connected share down to two places, or to six if two would put it below a threshold that it meets.
 - A threshold of 0% connected still takes one connected resident.
 - All of a village's residents count toward its class, whether or not they're connected.
 - The command refuses a kind of gap that `gap_meters` doesn't list, in case it's misspelled. A width of 0 forbids a kind. In the library, a kind that isn't listed is never bridged.

@@ -62,8 +62,10 @@ fn shown_share(count: Headcount, limits: Thresholds) -> SixPlaces? {
     }
   }
 
-  exact = try SixPlaces.from_ratio(count.connected * 100, count.residents, :down)
-  exact.round(2, :down)
+  long = try SixPlaces.from_ratio(count.connected * 100, count.residents, :down)
+  short = try long.round(2, :down)
+  is_misleading = short < limits.urban_percent <= long or short < limits.fringe_percent <= long
+  if is_misleading { long } else { short }
 }
 
 fn percent(value: SixPlaces) -> Text { "{value.text().without_trailing_zeros()}%" }
