@@ -1,0 +1,44 @@
+#!/bin/sh
+# Adds this project to a new one, as a user of the library would, and labels the sample from there.
+set -eu
+
+project=$(cd "$(dirname "$0")/.." && pwd)
+stet new caller tool empty > /dev/null
+cd caller
+stet add "$project" census/urban_rural
+cp -R "$project/sample" sample
+cat > src/main.stet <<'END'
+import census/urban_rural { Census, Texts }
+
+const earlier_files = embed "../sample/2025/"
+const later_files = embed "../sample/2026/"
+
+fn text_of(files: [(Str, [u8])], wanted: Str) -> Text {
+  (_, bytes) = files.first_where(((name, _)) => name == wanted) else panic("a sample has each file")
+  bytes.utf8_lossy()
+}
+
+fn classify_year(files: [(Str, [u8])]) -> Census {
+  urban_rural.classify(urban_rural.parse(Texts {
+    settings: text_of(files, "settings.json"),
+    grid: text_of(files, "grid.csv"),
+    boundaries: text_of(files, "boundaries.geojson"),
+    farm_shares: text_of(files, "farm_shares.csv"),
+  }))
+}
+
+fn main() {
+  earlier = classify_year(earlier_files)
+  Console.print("{earlier.totals().urban.residents} urban residents")
+  Console.print(urban_rural.explain(earlier, 2))
+  for history in urban_rural.compare(earlier, classify_year(later_files)) {
+    Console.print("{history.id}: {history.causes().map(cause => cause.name).join("+")}")
+  }
+}
+END
+
+stet run src/main.stet > out
+grep -qx '2810 urban residents' out
+grep -qx 'Chain: Market Town (101) > Eastbank (102) > Willow Ford (103)' out
+grep -qx '103: growth' out
+grep -qx '105: boundaries' out
