@@ -80,15 +80,40 @@ Where the township gains or gives up land, one of the two surveys knows less abo
 NOTES.md has the finer rules and the open questions.
 
 ## The library
-Only src/main.stet touches files. Get a `Survey` from `input.parse`, or build one from `Grid.new`,
-`Villages.new` and `Thresholds`. Pass it to `census.classify`, and pass two results to
-`changes.compare`. From a module in src/:
+Add it to a project with `stet add DIR census/urban_rural`, where DIR is this folder.
+urban_rural.stet lists all that it offers, and none of it touches files. Get a `Survey` from `parse`,
+which takes the four files' text, or build one as below. Pass it to `classify`, and pass two results
+to `compare`.
 
 ```stet
-import ./census { Survey }
+import census/urban_rural {
+  Cell, Grid, Point, Polygon, Position, Survey, Thresholds, Village, Villages,
+}
 
-pub fn print_labels(survey: Survey) {
-  classified = census.classify(survey)
+fn main() {
+  cells: List<Cell> = [
+    Cell { corner: Position { x: 0, y: 0 }, population: 1500, built_up: 90 },
+    Cell { corner: Position { x: 100, y: 0 }, population: 40, built_up: 60 },
+  ]
+
+  // A boundary's points are in millimeters.
+  outline = [(0, 0), (200, 0), (200, 100), (0, 100)][..]
+    .map(((x, y)) => Point { x: x * 1000, y: y * 1000 })
+  elm = Village { id: "1", name: "Elm", farm_percent: 12, boundary: [Polygon { rings: [outline] }] }
+  thresholds = Thresholds {
+    built_up_percent: 50,
+    gap_meters: Map.of_pairs([("river", 200)]),
+    center_density: 30_000,
+    center_population: 1500,
+    urban_percent: 60,
+    urban_farm_percent: 30,
+    fringe_percent: 20,
+    standalone_population: 700,
+    standalone_farm_percent: 10,
+  }
+
+  survey = Survey { grid: Grid.new(100, cells), villages: Villages.new([elm]), thresholds }
+  classified = urban_rural.classify(survey)
   for index, village in classified.villages.all {
     Console.print("{village.name} is {classified.label(index).name}")
     if classified.chain(index) is some(chain) {

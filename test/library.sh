@@ -1,5 +1,6 @@
 #!/bin/sh
-# Adds this project to a new one, as a user of the library would, and labels the sample from there.
+# Adds this project to a new one, as a user of the library would. From there it labels the sample,
+# and runs the example in README.md.
 set -eu
 
 project=$(cd "$(dirname "$0")/.." && pwd)
@@ -42,3 +43,7 @@ grep -qx '2810 urban residents' out
 grep -qx 'Chain: Market Town (101) > Eastbank (102) > Willow Ford (103)' out
 grep -qx '103: growth' out
 grep -qx '105: boundaries' out
+
+awk '/^```/ { is_code = $0 == "```stet"; next } is_code' "$project/README.md" > src/main.stet
+stet run src/main.stet > out
+printf 'Elm is urban\n  0 links from a center\n' | diff - out
