@@ -27,7 +27,7 @@ pub GridError is Shown {
 pub type Grid { pub readonly cell_size: CellSize, pub readonly cells: List<Cell> }
   claim is_in_order(@cells)
 
-pub fn Grid.new(cell_size: CellSize, take cells: List<Cell>) -> Grid {
+pub fn Grid.new(cell_size: CellSize, take cells: List<Cell>) -> Grid fails GridError {
   // No cell is lost, changed or made up.
   claim if succeeds {
     result.cell_size == cell_size and is_permutation(result.cells, old cells)

@@ -34,7 +34,7 @@ pub type Villages { pub readonly all: List<Village> }
   // A village whose shape was lost would pass for a rural one where nobody lives.
   claim every village in @all { village.has_boundary() }
 
-pub fn Villages.new(take all: List<Village>) -> Villages {
+pub fn Villages.new(take all: List<Village>) -> Villages fails VillageError {
   // No village is lost, changed or made up.
   claim if succeeds { is_permutation(result.all, old all) }
 
@@ -75,7 +75,7 @@ pub fn Villages.find(self, id: Str) -> Size? {
 
 // Returns the village of each cell, or none for a cell that is outside them all. An overlap is
 // refused, since any choice between the two villages would be a guess.
-pub fn Villages.owners(self, grid: Grid) -> List<Size?> {
+pub fn Villages.owners(self, grid: Grid) -> List<Size?> fails VillageError {
   claim if succeeds { result.size == grid.cells.size }
 
   claim if succeeds {
