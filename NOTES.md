@@ -5,10 +5,16 @@ SPEC.md is a brief, so these were decided here. The owner should check them agai
 
 1. **What is a qualifying center?** Here it's a connected group of dense built-up cells with enough residents. Some official rules name the seat of government instead.
 2. **How do connection and work combine?** Here a well-connected village that mostly farms is fringe, and a large village that hardly farms is urban even with no connection.
-3. **Who gets a cell that a boundary cuts?** Here the village that holds the cell's midpoint gets all of its residents. A village that is smaller than a cell may get none.
+3. **Who gets a cell that a boundary cuts?** Here the village that holds the cell's midpoint gets all of its residents. A village that is smaller than a cell may get none, and is then rural. An inhabited cell on the township's edge is refused if its midpoint is outside, which a real grid will often have. The alternative is to share a cell out by area.
 4. **May a center lie outside the township?** Only if the villages around it are supplied too, and then they are in the totals, since a resident outside every village is refused.
-5. **Is a redrawn village's new farm share due to the redrawing?** The input can't tell, so a change in the share is reported as a cause of its own, "work".
+5. **Is a redrawn village's new farm share due to the redrawing?** The input can't tell, so a change in the share is reported as a cause of its own, "work". So a merger with a farming village can lower a label by "work", though nobody changed jobs.
 6. **What happened on land while it was outside the township?** A survey counts nobody there, so the residents of land that is gained or given up always count as "boundaries". If the grid lists that land, it's believed, and building or clearing there is "growth". So a grid that is clipped to the township must leave the outside cells out, and not fill them with zeros.
+7. **Is land that is outside in both years, and listed in only one, empty or unsurveyed?** Here it's empty, so what it connects is "growth". A grid that is cut to a box around the township therefore shows false growth when a new boundary enlarges the box. Calling it unsurveyed would blame real building there on "boundaries".
+8. **Was a kind of gap that only the later settings name permitted before?** Here it wasn't. So relabeling a river as a canal shows as decline, which "thresholds" then undoes. The alternative is to use its later width in both years, which makes a newly permitted kind look like growth.
+9. **Should a `cell_size` that looks too small be refused?** Here it's believed. 50 for a grid of 100 meters leaves no cells touching, and cuts every village off without a warning. Refusing a grid in which no cells touch would also refuse a very sparse one that is right.
+10. **Is a gap judged by whole cells?** Here it is. A limit below `cell_size` bridges nothing, and a forbidden road is no barrier where its cells count as built-up. The alternative is a true width for each gap, and a `gap` that overrides the built-up share.
+11. **Does a `built_up_percent` of 0 mean any building at all?** Here it makes every listed cell built-up, even a river, so leaving out empty land changes labels. The alternative is to require some building, as 0% connected requires one resident.
+12. **Are the tables opened in Excel?** They're plain UTF-8 with ids as given, which suits other programs. Excel may garble names that aren't ASCII, and alter ids that are long or begin with 0. Marks that prevent that would be in other programs' way.
 
 ## Rules that must always hold
 1. Every resident is counted in exactly one village.
@@ -16,7 +22,7 @@ SPEC.md is a brief, so these were decided here. The owner should check them agai
 3. A village that is urban by connection has a chain of neighbors that leads to a qualifying center.
 4. A chain crosses only the gaps that the thresholds permit, and none that is too wide.
 5. The order of the input never changes a label.
-6. Redrawing boundaries is never reported as growth, and growth is never blamed on boundaries. Question 6 says what the input can't tell.
+6. Redrawing boundaries is never reported as growth, and growth is never blamed on boundaries. Questions 6 and 7 say what the input can't tell.
 
 ## Other rules
 - A midpoint that is exactly on a boundary goes to the village on its east, or on its north if the boundary runs from west to east. Boundaries are rounded to the millimeter first.

@@ -39,14 +39,17 @@ longitude and latitude. Every share is a percentage from 0 to 100, with up to si
 | settings.json | `cell_size` in meters, and the `thresholds` that are named below. The sample's aren't official. |
 
 A cell belongs to the village that holds its midpoint. Input is refused if two villages cover one
-cell, or if a cell has residents and no village.
+cell, or if a cell has residents and no village. The files can't be links that lead out of their
+folder. Check `cell_size` with care: if it's too small, no cells touch, and nothing warns of it.
 
 ## The rules
 A value that is exactly on a threshold meets it.
 
-- A cell is **built-up** if at least `built_up_percent` of it is.
+- A cell is **built-up** if at least `built_up_percent` of it is. At 0, every listed cell is, even a
+  bare one.
 - Built-up cells are **linked** if they share a side, or face each other along a row or a column with
-  only gaps between them. `gap_meters` gives the greatest width of each kind.
+  only gaps between them. `gap_meters` gives the greatest width of each kind. Gaps are measured in
+  whole cells, and a built-up cell is never a gap, whatever its `gap` says.
 - A **center** is a group of linked cells that each have `center_density` residents per square
   kilometer, and together have `center_population`.
 - A **settlement** is all that can be reached from a center by links. Its residents are **connected**.
@@ -76,6 +79,12 @@ Where the township gains or gives up land, one of the two surveys knows less abo
   So list such land, even if it's bare. If it's left out, nothing says what was there, and all that
   it connects is put down to **boundaries**.
 - A cell that is listed is believed. Leave out land that wasn't surveyed, and don't give it zeros.
+
+Two differences between the files count as **growth** even if nothing was built or cleared:
+
+- Land that is outside the township in both years is listed in only one. List the same such land in
+  both.
+- The later grid uses a kind of gap that the earlier settings don't name. Name it in both.
 
 NOTES.md has the finer rules and the open questions.
 
@@ -130,6 +139,7 @@ cells and villages, and end at the values that it returns.
 **Counts**
 - Every resident of the grid is counted in exactly one village, which is the only one that was found
   to cover their cell. Finding the cells inside a boundary is only tested.
+- No village has an empty boundary. Telling an empty one from a thin one is only tested.
 - A village's connected count is just the residents of its cells inside a settlement, so it's never
   more than its residents.
 - Each class's total is the number and the residents of the villages with that label. The three add
@@ -142,8 +152,10 @@ cells and villages, and end at the values that it returns.
   connection or fringe. The chain leads unbroken from a qualifying center to a cell where some of
   them live. Each link runs straight, ends on built-up land, and crosses only permitted kinds of gap,
   within their widths.
-- An empty village is rural, and one with nobody connected is rural unless it's standalone. With the
-  same residents, having more of them connected or fewer farming never lowers a label.
+- The rule that gives a label makes an empty village rural, and one with nobody connected rural
+  unless it's standalone. With the same residents, having more of them connected or fewer farming
+  never lowers a label. That the rule is given each village's own farm share is only tested.
+- The share that's worked out for `explain` meets just the thresholds that the true share meets.
 - Cells or villages that are given in another order make an identical grid or list of villages, which
   is all that labeling and comparing see of them.
 
@@ -169,7 +181,7 @@ threshold, and their villages have slanted edges, holes and separate parts.
   kinds of gap, changes no report, of one year or of two.
 - Reading the files and writing the reports. The tables are compared with the model, and each chain
   that `explain` prints is followed over its township. The rest of `explain` is tested on examples.
-- A script runs each command on a million cells.
+- A script runs each command on a million cells, and another uses the library from a new project.
 
 The program isn't proved never to panic. Its indexes, its arithmetic and the ranges of its input are
 checked at run time, wherever the compiler couldn't rule a mistake out.
