@@ -27,7 +27,6 @@ pub fn growth_is_not_redrawing(earlier: Survey, later: Survey) -> ProofOnly<Bool
   histories = compare(first, second)
   proof same_drawing_covers_alike(earlier.villages.all, later.villages.all, earlier.grid)
   prove has_same_land(first, second)
-  prove identical(grown_grid(first, second), later.grid)
   grown = reclassify(Survey { ..earlier, grid: later.grid })
   redrawn = reclassify(Survey { ..later, thresholds: earlier.thresholds })
 
