@@ -1,5 +1,6 @@
 // These tests run the real main on a simulated machine.
 import server/scenarios { CommandResult, run_command, start_command, write_file }
+import ./riverside
 import ./sample
 
 fn write_year(year: Str, texts: Texts) {
@@ -15,6 +16,11 @@ fn with_sample(scene: fn()) {
     write_year("2026", sample.later_texts())
     scene()
   })
+}
+
+fn run_on(year: Texts, command: Str) -> CommandResult {
+  write_year("year", year)
+  run_command(command)
 }
 
 fn prints(lines: Str) -> CommandResult { CommandResult { stdout: "{lines}\n" } }
@@ -128,5 +134,30 @@ test "a reader that goes away ends the tool with 141" with scenarios {
     process = start_command("classify 2025")
     process.close_output()
     expect process.wait_for_exit(1m) == 141
+  })
+}
+
+test "a cell_size that is too small is refused, with the size that fits" with scenarios {
+  scenarios.run(main, autostart: false, () => {
+    for cell_size in [50, 30] {
+      expect run_on(riverside.year(cell_size: cell_size), "classify year") == complains(
+        1,
+        "year/settings.json: cell_size is {cell_size}, but the grid's cells all line up at 100. "
+          + "If {cell_size} is right, list an empty cell beside another",
+      )
+    }
+  })
+}
+
+test "a grid in which no cells touch is accepted, if no larger size fits it" with scenarios {
+  scenarios.run(main, autostart: false, () => {
+    grid = riverside.grid(["0,0,2000,90,", "200,0,100,60,", "400,300,50,60,"])
+    boundaries =
+      riverside.boundaries([("Town", [0, 0, 200, 100]), ("Eastbank", [200, 0, 500, 400])])
+    expect run_on(Texts { ..riverside.year(), grid, boundaries }, "classify year") == prints("""
+      id,name,label,reason,residents,connected,farm_percent
+      1,Town,urban,connected,2000,2000,5
+      2,Eastbank,rural,not_connected,150,0,20
+      """)
   })
 }
