@@ -73,6 +73,15 @@ fn are_aligned(a: Position, b: Position, cell_size: CellSize) -> Bool {
   (a.x - b.x) % cell_size == 0 and (a.y - b.y) % cell_size == 0
 }
 
+// Whether every distance between the cells' corners is a multiple of the size.
+pub spec fn line_up_at(cells: [Cell], size: Int) -> Bool {
+  size > 0 and every a in cells {
+    every b in cells {
+      (a.corner.x - b.corner.x) % size == 0 and (a.corner.y - b.corner.y) % size == 0
+    }
+  }
+}
+
 // Returns the index of the first cell that is at this corner or comes after it in the grid's order.
 pub fn Grid.seek(self, x: Int, y: Int) -> Size {
   @cells.partition_point(cell => cell.is_before(x, y))

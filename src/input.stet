@@ -29,6 +29,13 @@ FarmRow is csv.Csv
 const trimmed = csv.RecordOptions { trim_cells: true }
 
 pub fn parse(texts: Texts) -> Survey {
+  // The cells line up at their true size, whatever it is, so `cell_size` is never below that.
+  claim if succeeds and result.grid.cells.size >= 2 {
+    every size: Int {
+      if grid.line_up_at(result.grid.cells, size) { size <= result.grid.cell_size }
+    }
+  }
+
   settings = in_file(:settings, () => json.decode_strict<Settings>(texts.settings))
   cells = in_file(:grid, () => csv.decode<GridRow>(texts.grid, ',', trimmed))
     .map(row => row.cell(settings.thresholds))

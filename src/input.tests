@@ -1,3 +1,5 @@
+import random
+import ./riverside
 import ./sample
 
 fn Texts.of(self, file: File) -> edit Text {
@@ -38,6 +40,39 @@ test "a mistake in the grid is refused" {
   expect complaint(:grid, ",gap", ",gaps").starts_with("grid.csv: gap: there's no column")
   expect complaint(:grid, "500100,", "500000,")
     == "grid.csv: the cell at (500000, 3400000) is listed twice"
+}
+
+// Draws up to five cells, on either side of the origin, and tries every size on every pair of them.
+test "a grid is accepted just if cell_size is the largest size that fits it" (seed: u64) {
+  var rng = random.new(seed), corners = List<(Int, Int)>()
+  true_size = rng.between(1, 12)
+  cell_size = if rng.chance(0.5) { true_size } else { rng.between(1, 12) }
+  (west, south) = (rng.between(-40, 40), rng.between(-40, 40))
+  for _ in 0..rng.below(6) {
+    corners.push_unique((west + rng.below(5) * true_size, south + rng.below(5) * true_size))
+  }
+
+  fitting = List.filled_by(5 * true_size, at => at + 1).filter(size => {
+    corners.all(a => corners.all(b => (a.0 - b.0) % size == 0 and (a.1 - b.1) % size == 0))
+  })
+
+  largest = if corners.size < 2 { cell_size } else { fitting[fitting.size - 1] }
+  rows = corners.map(((x, y)) => "{x},{y},0,0,")
+  texts = Texts { ..riverside.year(cell_size: cell_size), grid: riverside.grid(rows) }
+  survey = parse(texts) catch e {
+    expect largest != cell_size
+    expect e.message.contains(
+      if largest > cell_size {
+        "cell_size is {cell_size}, but the grid's cells all line up at {largest}."
+      } else {
+        "aren't a whole number of cells apart"
+      }
+    )
+
+    return
+  }
+
+  expect largest == cell_size and survey.grid.cells.size == corners.size
 }
 
 test "a kind of gap that the settings don't name is refused" {
