@@ -11,7 +11,6 @@ SPEC.md is a brief, so these were decided here. The owner should check them agai
 6. **What happened on land while it was outside the township?** A survey counts nobody there, so the residents of land that is gained or given up always count as "boundaries". If the grid lists that land, it's believed, and building or clearing there is "growth". So a grid that is clipped to the township must leave the outside cells out, and not fill them with zeros.
 7. **Is land that is outside in both years, and listed in only one, empty or unsurveyed?** Here it's empty, so what it connects is "growth". A grid that is cut to a box around the township therefore shows false growth when a new boundary enlarges the box. Calling it unsurveyed would blame real building there on "boundaries".
 8. **Was a kind of gap that only the later settings name permitted before?** Here it wasn't. So relabeling a river as a canal shows as decline, which "thresholds" then undoes. The alternative is to use its later width in both years, which makes a newly permitted kind look like growth.
-9. **Should a `cell_size` that looks too small be refused?** Here it's believed. 50 for a grid of 100 meters leaves no cells touching, and cuts every village off without a warning. Refusing a grid in which no cells touch would also refuse a very sparse one that is right.
 10. **Is a gap judged by whole cells?** Here it is. A limit below `cell_size` bridges nothing, and a forbidden road is no barrier where its cells count as built-up. The alternative is a true width for each gap, and a `gap` that overrides the built-up share.
 11. **Does a `built_up_percent` of 0 mean any building at all?** Here it makes every listed cell built-up, even a river, so leaving out empty land changes labels. The alternative is to require some building, as 0% connected requires one resident.
 12. **Are the tables opened in Excel?** They're plain UTF-8 with ids as given, which suits other programs. Excel may garble names that aren't ASCII, and alter ids that are long or begin with 0. Marks that prevent that would be in other programs' way.
@@ -23,6 +22,7 @@ SPEC.md is a brief, so these were decided here. The owner should check them agai
 4. A chain crosses only the gaps that the thresholds permit, and none that is too wide.
 5. The order of the input never changes a label.
 6. Redrawing boundaries is never reported as growth, and growth is never blamed on boundaries. Questions 6 and 7 say what the input can't tell.
+7. A grid of two or more cells is never accepted from its files with a `cell_size` below its true one.
 
 ## Other rules
 - A midpoint that is exactly on a boundary goes to the village on its east, or on its north if the boundary runs from west to east. Boundaries are rounded to the millimeter first.

@@ -40,7 +40,11 @@ longitude and latitude. Every share is a percentage from 0 to 100, with up to si
 
 A cell belongs to the village that holds its midpoint. Input is refused if two villages cover one
 cell, or if a cell has residents and no village. The files can't be links that lead out of their
-folder. Check `cell_size` with care: if it's too small, no cells touch, and nothing warns of it.
+folder.
+
+A grid of two or more cells is refused if they would all line up at a size above `cell_size`, which
+is when every distance between their corners is a multiple of that size. This may refuse a tiny,
+sparse grid that is right. Listing one empty cell beside another cures it.
 
 ## The rules
 A value that is exactly on a threshold meets it.
@@ -91,8 +95,8 @@ NOTES.md has the finer rules and the open questions.
 ## The library
 Add it to a project with `stet add DIR census/urban_rural`, where DIR is this folder.
 urban_rural.stet lists all that it offers, and none of it touches files. Get a `Survey` from `parse`,
-which takes the four files' text, or build one as below. Pass it to `classify`, and pass two results
-to `compare`.
+which takes the four files' text, or build one as below. Only `parse` refuses a `cell_size` that looks
+too small. Pass the survey to `classify`, and pass two results to `compare`.
 
 ```stet
 import census/urban_rural {
@@ -133,8 +137,12 @@ fn main() {
 ```
 
 ## What's proved
-These hold whenever the library accepts its input and returns an answer. They start from its lists of
-cells and villages, and end at the values that it returns.
+These hold whenever the library accepts its input and returns an answer. All but the first start from
+its lists of cells and villages, and they end at the values that it returns.
+
+**Input**
+- A grid of two or more cells that was read from its files lines up at no size above `cell_size`, so
+  that is never below its true size. That the refusal names the right size is only tested.
 
 **Counts**
 - Every resident of the grid is counted in exactly one village, which is the only one that was found

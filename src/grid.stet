@@ -82,6 +82,33 @@ pub spec fn line_up_at(cells: [Cell], size: Int) -> Bool {
   }
 }
 
+// Returns the largest size at which the cells line up, or none if they have fewer than two corners.
+pub fn largest_fit(cells: [Cell]) -> Int? {
+  claim every size: Int {
+    if line_up_at(cells, size) and result is some(largest) { size <= largest }
+  }
+
+  claim if result is none {
+    every cell in cells { cell.corner == cells[0].corner }
+  }
+
+  first = (try cells.first()).corner
+  var largest = 0
+  for at, cell in cells {
+    invariant every size: Int {
+      if line_up_at(cells, size) { largest % size == 0 }
+    }
+
+    invariant if largest == 0 {
+      every done in cells[..at] { done.corner == first }
+    }
+
+    largest = largest.gcd(cell.corner.x - first.x).gcd(cell.corner.y - first.y)
+  }
+
+  if largest > 0 { largest } else { none }
+}
+
 // Returns the index of the first cell that is at this corner or comes after it in the grid's order.
 pub fn Grid.seek(self, x: Int, y: Int) -> Size {
   @cells.partition_point(cell => cell.is_before(x, y))

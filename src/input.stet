@@ -42,7 +42,7 @@ pub fn parse(texts: Texts) -> Survey {
   features = in_file(:boundaries, () => geojson.parse(texts.boundaries))
   farm_rows = in_file(:farm_shares, () => csv.decode<FarmRow>(texts.farm_shares, ',', trimmed))
   Survey {
-    grid: in_file(:grid, () => Grid.new(settings.cell_size, cells)),
+    grid: build_grid(settings.cell_size, cells),
     villages: join(features, farm_rows),
     thresholds: settings.thresholds,
   }
@@ -62,6 +62,17 @@ fn GridRow.cell(self, thresholds: Thresholds) -> Cell {
   }
 
   Cell { corner, population: @population, built_up: @built_up_percent, gap: @gap }
+}
+
+// With too small a size, no cells would touch, and every village would be cut off without a word.
+fn build_grid(cell_size: CellSize, take cells: List<Cell>) -> Grid {
+  if grid.largest_fit(cells) is some(largest) and largest > cell_size {
+    message = "cell_size is {cell_size}, but the grid's cells all line up at {largest}. "
+      + "If {cell_size} is right, list an empty cell beside another"
+    fail InputError { file: :settings, message }
+  }
+
+  Grid.new(cell_size, cells) catch e { fail InputError { file: :grid, message: "{e}" } }
 }
 
 // Each village must have exactly one boundary and one farm share.

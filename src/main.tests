@@ -104,6 +104,7 @@ test "compare refuses years whose cells differ" with scenarios {
   with_sample(() => {
     settings = sample.later_texts().settings.replace(`"cell_size": 100`, `"cell_size": 50`)
     write_file("2026/settings.json", settings)
+    write_file("2026/grid.csv", sample.later_texts().grid + "500050,3400000,0,0,\n")
     expect run_command("compare 2025 2026")
       == complains(1, "the two grids' cells differ in size, or don't line up")
   })
@@ -159,5 +160,15 @@ test "a grid in which no cells touch is accepted, if no larger size fits it" wit
       1,Town,urban,connected,2000,2000,5
       2,Eastbank,rural,not_connected,150,0,20
       """)
+  })
+}
+
+test "a sparse grid that is right is accepted once it lists an empty cell beside another"
+    with scenarios {
+  scenarios.run(main, autostart: false, () => {
+    var year = Texts { ..riverside.year(), grid: riverside.grid(["0,0,2000,90,", "400,0,50,60,"]) }
+    expect run_on(year, "totals year").stderr.contains("all line up at 400.")
+    year.grid.add("100,0,0,0,\n")
+    expect run_on(year, "totals year").stdout.ends_with("all,2,2050\n")
   })
 }
