@@ -23,6 +23,15 @@ fn run_on(year: Texts, command: Str) -> CommandResult {
   run_command(command)
 }
 
+// What `classify` prints for the riverside township, given Eastbank's columns from the label on.
+fn eastbank_is(columns: Str) -> CommandResult {
+  prints("""
+    id,name,label,reason,residents,connected,farm_percent
+    1,Town,urban,connected,2000,2000,5
+    2,Eastbank,{columns}
+    """)
+}
+
 fn prints(lines: Str) -> CommandResult { CommandResult { stdout: "{lines}\n" } }
 
 fn complains(exit_code: Int, message: Str) -> CommandResult {
@@ -155,11 +164,8 @@ test "a grid in which no cells touch is accepted, if no larger size fits it" wit
     grid = riverside.grid(["0,0,2000,90,", "200,0,100,60,", "400,300,50,60,"])
     boundaries =
       riverside.boundaries([("Town", [0, 0, 200, 100]), ("Eastbank", [200, 0, 500, 400])])
-    expect run_on(Texts { ..riverside.year(), grid, boundaries }, "classify year") == prints("""
-      id,name,label,reason,residents,connected,farm_percent
-      1,Town,urban,connected,2000,2000,5
-      2,Eastbank,rural,not_connected,150,0,20
-      """)
+    expect run_on(Texts { ..riverside.year(), grid, boundaries }, "classify year")
+      == eastbank_is("rural,not_connected,150,0,20")
   })
 }
 
@@ -170,5 +176,34 @@ test "a sparse grid that is right is accepted once it lists an empty cell beside
     expect run_on(year, "totals year").stderr.contains("all line up at 400.")
     year.grid.add("100,0,0,0,\n")
     expect run_on(year, "totals year").stdout.ends_with("all,2,2050\n")
+  })
+}
+
+test "a forbidden motorway isn't crossed, however paved, unless someone lives on it"
+    with scenarios {
+  scenarios.run(main, autostart: false, () => {
+    expect run_on(riverside.year("0,80,motorway", `"motorway": 0`), "classify year")
+      == eastbank_is("rural,not_connected,150,0,20")
+    expect run_on(riverside.year("1,80,motorway", `"motorway": 0`), "classify year")
+      == eastbank_is("urban,connected,151,151,20")
+  })
+}
+
+test "a paved motorway that is permitted is bridged, and shown in the chain" with scenarios {
+  scenarios.run(main, autostart: false, () => {
+    expect run_on(riverside.year("0,80,motorway", `"motorway": 100`), "explain year 2")
+      == prints("""
+        Eastbank (2) is urban: enough residents are connected, and few enough farm.
+
+                    has         urban   urban by itself  fringe
+        residents   150                 >= 5000
+        connected   150 (100%)  >= 60%                   >= 20%
+        farm share  20%         <= 30%  <= 10%
+
+        Center: 2000 residents around (0, 0), in Town (1)
+        Chain: Town (1) > Eastbank (2)
+          (100, 0)  Town (1)      in the center
+          (300, 0)  Eastbank (2)  across 100 m of motorway
+        """)
   })
 }
