@@ -164,6 +164,14 @@ pub fn Census.chain(self, village: Size) -> Chain? {
     @settlements.is_chain_to(chain, end) and is_home(end, village, @settlements.grid, @owners)
   }
 
+  // It never sets foot on a gap where nobody lives, so it can only pass one by a sound link.
+  claim if result is some(chain) {
+    every link_count in 0..=chain.links.size {
+      cell = @settlements.grid.cells[chain.reached_after(link_count)]
+      cell.population > 0 or cell.gap is none
+    }
+  }
+
   @settlements.chain_to(try @tallies[village].nearest)
 }
 

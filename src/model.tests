@@ -1,5 +1,5 @@
 // Compares the library with a slow, plain model of the rules, which calls none of its code.
-import random
+import random { Rng }
 import ./census
 import ./explanation
 import ./labels
@@ -10,6 +10,7 @@ import ./townships { Plot, Township, random_township, random_township_with_margi
 import ./units { Percent }
 
 fn is_built_up(township: Township, plot: Plot) -> Bool {
+  if plot.people == 0 and plot.gap != "" { return false }
   plot.built_up >= township.rules.built_up_percent
 }
 
@@ -186,6 +187,21 @@ test "the order of the input changes no label, and no word of an explanation" (s
   for village in 0..township.farms.size {
     expect explanation.explain(first, village) == explanation.explain(second, village)
   }
+}
+
+fn explanations(township: Township, edit rng: Rng) -> List<Text> {
+  classified = census.classify(township.survey(edit rng))
+  List.filled_by(township.farms.size, village => explanation.explain(classified, village))
+}
+
+test "the paving of gaps where nobody lives changes no word of an explanation" (seed: u64) {
+  var rng = random.new(seed)
+  township = random_township(edit rng)
+  plots = township.plots.map(plot => {
+    if plot.people == 0 and plot.gap != "" { Plot { ..plot, built_up: 0 } } else { plot }
+  })
+
+  expect explanations(township, edit rng) == explanations(Township { ..township, plots }, edit rng)
 }
 
 test "the random townships reach every reason" {
