@@ -11,7 +11,7 @@ SPEC.md is a brief, so these were decided here. The owner should check them agai
 6. **What happened on land while it was outside the township?** A survey counts nobody there, so the residents of land that is gained or given up always count as "boundaries". If the grid lists that land, it's believed, and building or clearing there is "growth". So a grid that is clipped to the township must leave the outside cells out, and not fill them with zeros.
 7. **Is land that is outside in both years, and listed in only one, empty or unsurveyed?** Here it's empty, so what it connects is "growth". A grid that is cut to a box around the township therefore shows false growth when a new boundary enlarges the box. Calling it unsurveyed would blame real building there on "boundaries".
 8. **Was a kind of gap that only the later settings name permitted before?** Here it wasn't. So relabeling a river as a canal shows as decline, which "thresholds" then undoes. The alternative is to use its later width in both years, which makes a newly permitted kind look like growth.
-10. **Is a gap judged by whole cells?** Here it is. A limit below `cell_size` bridges nothing, and a forbidden road is no barrier where its cells count as built-up. The alternative is a true width for each gap, and a `gap` that overrides the built-up share.
+10. **Is a gap judged by whole cells?** Here it is, so a limit below `cell_size` bridges nothing.
 11. **Does a `built_up_percent` of 0 mean any building at all?** Here it makes every listed cell built-up, even a river, so leaving out empty land changes labels. The alternative is to require some building, as 0% connected requires one resident.
 12. **Are the tables opened in Excel?** They're plain UTF-8 with ids as given, which suits other programs. Excel may garble names that aren't ASCII, and alter ids that are long or begin with 0. Marks that prevent that would be in other programs' way.
 
@@ -23,12 +23,13 @@ SPEC.md is a brief, so these were decided here. The owner should check them agai
 5. The order of the input never changes a label.
 6. Redrawing boundaries is never reported as growth, and growth is never blamed on boundaries. Questions 6 and 7 say what the input can't tell.
 7. A grid of two or more cells is never accepted from its files with a `cell_size` below its true one.
+8. No chain passes through an uninhabited cell that is marked as a gap, except by bridging it within its permitted width.
 
 ## Other rules
 - A midpoint that is exactly on a boundary goes to the village on its east, or on its north if the boundary runs from west to east. Boundaries are rounded to the millimeter first.
 - Cells that only touch at a corner aren't linked.
 - A gap of several kinds is bridged if each kind is within its own width, so the widths add up.
-- A cell that is built-up is never a gap. People who live in a bridged gap aren't connected.
+- People who live in a bridged gap aren't connected.
 - Land that the grid doesn't list is never bridged, and nor is a cell with a blank `gap`.
 - A center may span a bridged gap.
 - A chain may pass through any village, whatever its label, and over empty land that is in none.

@@ -50,10 +50,11 @@ sparse grid that is right. Listing one empty cell beside another cures it.
 A value that is exactly on a threshold meets it.
 
 - A cell is **built-up** if at least `built_up_percent` of it is. At 0, every listed cell is, even a
-  bare one.
+  bare one. But a cell that is marked as a gap and has no residents is a gap, whatever its share.
 - Built-up cells are **linked** if they share a side, or face each other along a row or a column with
   only gaps between them. `gap_meters` gives the greatest width of each kind. Gaps are measured in
-  whole cells, and a built-up cell is never a gap, whatever its `gap` says.
+  whole cells, so a width below `cell_size` bridges nothing. A marked cell that has residents and is
+  built-up isn't a gap, so one resident opens a way over a forbidden road.
 - A **center** is a group of linked cells that each have `center_density` residents per square
   kilometer, and together have `center_population`.
 - A **settlement** is all that can be reached from a center by links. Its residents are **connected**.
@@ -78,7 +79,7 @@ later one.
 Where the township gains or gives up land, one of the two surveys knows less about it:
 
 - Its residents come and go by **boundaries**, since nobody is counted outside the township. So does
-  a center that needs them.
+  a center that needs them, or a link through a cell that is only built-up with them.
 - Building on it or clearing it is **growth**, if the grid lists it in the year when it's outside.
   So list such land, even if it's bare. If it's left out, nothing says what was there, and all that
   it connects is put down to **boundaries**.
@@ -160,6 +161,7 @@ its lists of cells and villages, and they end at the values that it returns.
   connection or fringe. The chain leads unbroken from a qualifying center to a cell where some of
   them live. Each link runs straight, ends on built-up land, and crosses only permitted kinds of gap,
   within their widths.
+- A chain passes a marked cell that has no residents only by bridging it in that way.
 - The rule that gives a label makes an empty village rural, and one with nobody connected rural
   unless it's standalone. With the same residents, having more of them connected or fewer farming
   never lowers a label. That the rule is given each village's own farm share is only tested.

@@ -18,7 +18,7 @@ pub spec fn is_dense_group(cells: [Size], grid: Grid, thresholds: Thresholds) ->
   cells.size > 0
     and (every at in cells {
       at < grid.cells.size
-        and grid.cells[at].built_up >= thresholds.built_up_percent
+        and links.is_built_up_land(grid.cells[at], thresholds)
         and residents_at(grid, at) * 1000 * 1000
           >= thresholds.center_density * grid.cell_size * grid.cell_size
     })

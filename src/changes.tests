@@ -110,6 +110,16 @@ test "a center that needs the residents of gained land comes with the boundaries
     == ["a 0 0 boundaries", "b 0 100 boundaries", "c 0 0 boundaries"]
 }
 
+test "a link that needs the residents of a gained gap comes with the boundaries" {
+  var paved = sketch_cells(["CC^##"])
+  paved[2].built_up = 80
+  outside = Survey { ..with_corridor_outside(""), grid: Grid.new(100, paved) }
+  paved[2].population = 10
+  inside = Survey { ..with_corridor_inside(""), grid: Grid.new(100, paved) }
+  expect summary(outside, inside) == ["a 0 0 ", "b 0 10 boundaries", "c 0 0 boundaries"]
+  expect summary(inside, outside) == ["a 0 0 ", "b 0 -10 boundaries", "c 0 0 boundaries"]
+}
+
 test "a renamed village goes by its later name" {
   later = survey([], [Village { ..strip("a", 0, 1), name: "New" }])
   expect compared(survey([], [strip("a", 0, 1)]), later).map(history => history.name) == ["New"]

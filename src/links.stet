@@ -1,7 +1,7 @@
 // Which built-up cells are neighbors: those that share a side, and those that face each other along
 // a row or a column across a permitted gap. Corners don't count, or a settlement would leak through
 // a river that runs diagonally.
-import ./grid { Grid }
+import ./grid { Cell, Grid }
 import ./thresholds { Thresholds }
 
 pub table Direction | dx: Int | dy: Int {
@@ -14,11 +14,17 @@ pub table Direction | dx: Int | dy: Int {
 // The numbers are indexes of the grid's cells. `gap` has the cells between the two ends, in order.
 pub data Link { from: Size, direction: Direction, gap: List<Size>, to: Size }
 
+// What the land at the end of a link, or in a center, has to be.
+pub spec fn is_built_up_land(cell: Cell, thresholds: Thresholds) -> Bool {
+  if cell.population == 0 and cell.gap is not none { return false }
+  cell.built_up >= thresholds.built_up_percent
+}
+
 // What a link has to be. It runs straight, a cell at a time, and ends on built-up land. Each cell
 // on the way is a permitted kind of gap, and no kind is wider than its limit.
 pub spec fn is_sound(link: Link, grid: Grid, thresholds: Thresholds) -> Bool {
   is_along(grid, link.from, link.direction, link.gap.size + 1, link.to)
-    and grid.cells[link.to].built_up >= thresholds.built_up_percent
+    and is_built_up_land(grid.cells[link.to], thresholds)
     and (every step, at in link.gap {
       is_along(grid, link.from, link.direction, step + 1, at)
         and grid.cells[at].gap is some(kind)
@@ -49,7 +55,7 @@ pub spec fn is_direct(link: Link, grid: Grid, thresholds: Thresholds) -> Bool {
   opaque
 
   is_sound(link, grid, thresholds)
-    and every at in link.gap { grid.cells[at].built_up < thresholds.built_up_percent }
+    and every at in link.gap { not is_built_up_land(grid.cells[at], thresholds) }
 }
 
 // Returns the link from a built-up cell to its neighbor in one direction, if it has one.

@@ -27,8 +27,12 @@ test "a link lists the cells that it crosses" {
     == Link { from: 0, direction: :north, gap: [1, 2], to: 3 }
 }
 
-test "a cell that is built-up isn't a gap, even if a river runs through it" {
+test "a built-up cell that a river runs through is a gap, until someone lives there" {
   var cells = sketch_cells(["#~#"])
   cells[1].built_up = 50
+  expect follow(Grid.new(100, cells), usual_thresholds(), 0, :east)
+    == Link { from: 0, direction: :east, gap: [1], to: 2 }
+
+  cells[1].population = 1
   expect follow(Grid.new(100, cells), usual_thresholds(), 0, :east)?.to == 1
 }

@@ -19,7 +19,10 @@ pub data Thresholds {
 
 pub Thresholds is Json
 
-pub fn Thresholds.is_built_up(self, cell: Cell) -> Bool { cell.built_up >= @built_up_percent }
+// A built-up share counts paving, so a gap where nobody lives stays a gap, whatever its share.
+pub fn Thresholds.is_built_up(self, cell: Cell) -> Bool {
+  cell.built_up >= @built_up_percent and (cell.population > 0 or cell.gap is none)
+}
 
 // Whether the cell can be part of a center.
 pub fn Thresholds.is_dense(self, cell: Cell, cell_size: CellSize) -> Bool {
