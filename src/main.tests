@@ -207,3 +207,25 @@ test "a paved motorway that is permitted is bridged, and shown in the chain" wit
         """)
   })
 }
+
+// Northfield is reached through residents with no building, and then a little building with none.
+test "at a built_up_percent of 0, bare land connects nobody, listed or not" with scenarios {
+  scenarios.run(main, autostart: false, () => {
+    var year = riverside.year("0,0,", built_up_percent: 0)
+    year.grid.add("0,100,10,0,\n0,200,0,0.5,\n0,300,30,0,\n")
+    year.farm_shares.add("3,20\n")
+    year.boundaries = riverside.boundaries([
+      ("Town", [0, 0, 200, 100]),
+      ("Eastbank", [200, 0, 500, 100]),
+      ("Northfield", [0, 100, 200, 400]),
+    ])
+    for grid in [year.grid, year.grid.replace("\n200,0,0,0,\n", "\n")] {
+      expect run_on(Texts { ..year, grid }, "classify year") == prints("""
+        id,name,label,reason,residents,connected,farm_percent
+        1,Town,urban,connected,2000,2000,5
+        2,Eastbank,rural,not_connected,150,0,20
+        3,Northfield,urban,connected,40,40,20
+        """)
+    }
+  })
+}
