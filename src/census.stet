@@ -164,11 +164,12 @@ pub fn Census.chain(self, village: Size) -> Chain? {
     @settlements.is_chain_to(chain, end) and is_home(end, village, @settlements.grid, @owners)
   }
 
-  // It never sets foot on a gap where nobody lives, so it can only pass one by a sound link.
+  // Where nobody lives, it never sets foot on bare land or on a gap. So it can only pass a gap by a
+  // sound link.
   claim if result is some(chain) {
     every link_count in 0..=chain.links.size {
       cell = @settlements.grid.cells[chain.reached_after(link_count)]
-      cell.population > 0 or cell.gap is none
+      cell.population > 0 or (cell.gap is none and cell.built_up > 0)
     }
   }
 

@@ -10,7 +10,7 @@ import ./townships { Plot, Township, random_township, random_township_with_margi
 import ./units { Percent }
 
 fn is_built_up(township: Township, plot: Plot) -> Bool {
-  if plot.people == 0 and plot.gap != "" { return false }
+  if plot.people == 0 and (plot.gap != "" or plot.built_up == 0) { return false }
   plot.built_up >= township.rules.built_up_percent
 }
 
@@ -202,6 +202,15 @@ test "the paving of gaps where nobody lives changes no word of an explanation" (
   })
 
   expect explanations(township, edit rng) == explanations(Township { ..township, plots }, edit rng)
+}
+
+test "listing or leaving out empty land changes no word of an explanation" (seed: u64) {
+  var rng = random.new(seed)
+  township = random_township_with_margin(edit rng)
+  plots = township.plots.filter(plot => plot.people > 0 or plot.built_up > 0 or plot.gap != "")
+  expected = explanations(Township { ..township, plots }, edit rng)
+  expect explanations(township, edit rng) == expected
+  expect explanations(township.fully_listed(), edit rng) == expected
 }
 
 test "the random townships reach every reason" {
