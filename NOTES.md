@@ -12,7 +12,6 @@ SPEC.md is a brief, so these were decided here. The owner should check them agai
 7. **Is land that is outside in both years, and listed in only one, empty or unsurveyed?** Here it's empty, so what it connects is "growth". A grid that is cut to a box around the township therefore shows false growth when a new boundary enlarges the box. Calling it unsurveyed would blame real building there on "boundaries".
 8. **Was a kind of gap that only the later settings name permitted before?** Here it wasn't. So relabeling a river as a canal shows as decline, which "thresholds" then undoes. The alternative is to use its later width in both years, which makes a newly permitted kind look like growth.
 10. **Is a gap judged by whole cells?** Here it is, so a limit below `cell_size` bridges nothing.
-11. **Does a `built_up_percent` of 0 mean any building at all?** Here it makes every listed cell built-up, even a river, so leaving out empty land changes labels. The alternative is to require some building, as 0% connected requires one resident.
 12. **Are the tables opened in Excel?** They're plain UTF-8 with ids as given, which suits other programs. Excel may garble names that aren't ASCII, and alter ids that are long or begin with 0. Marks that prevent that would be in other programs' way.
 
 ## Rules that must always hold
@@ -24,6 +23,7 @@ SPEC.md is a brief, so these were decided here. The owner should check them agai
 6. Redrawing boundaries is never reported as growth, and growth is never blamed on boundaries. Questions 6 and 7 say what the input can't tell.
 7. A grid of two or more cells is never accepted from its files with a `cell_size` below its true one.
 8. No chain passes through an uninhabited cell that is marked as a gap, except by bridging it within its permitted width.
+9. Listing or leaving out a cell that has no residents, no building and no gap never changes a label in a year that's accepted both ways.
 
 ## Other rules
 - A midpoint that is exactly on a boundary goes to the village on its east, or on its north if the boundary runs from west to east. Boundaries are rounded to the millimeter first.
@@ -32,7 +32,7 @@ SPEC.md is a brief, so these were decided here. The owner should check them agai
 - People who live in a bridged gap aren't connected.
 - Land that the grid doesn't list is never bridged, and nor is a cell with a blank `gap`.
 - A center may span a bridged gap.
-- A chain may pass through any village, whatever its label, and over empty land that is in none.
+- A chain may pass through any village, whatever its label, and over built-up land that is in none.
 - A village's chain is the one with the fewest links to any of its inhabited cells. Ties go by position on the map.
 - `explain` rounds the connected share down to two places, or to six if two would put it below a threshold that it meets.
 - A threshold of 0% connected still takes one connected resident.

@@ -49,8 +49,8 @@ sparse grid that is right. Listing one empty cell beside another cures it.
 ## The rules
 A value that is exactly on a threshold meets it.
 
-- A cell is **built-up** if at least `built_up_percent` of it is. At 0, every listed cell is, even a
-  bare one. But a cell that is marked as a gap and has no residents is a gap, whatever its share.
+- A cell is **built-up** if at least `built_up_percent` of it is. But one with no residents isn't
+  if it has no building, even at a threshold of 0, or if it's marked as a gap, whatever its share.
 - Built-up cells are **linked** if they share a side, or face each other along a row or a column with
   only gaps between them. `gap_meters` gives the greatest width of each kind. Gaps are measured in
   whole cells, so a width below `cell_size` bridges nothing. A marked cell that has residents and is
@@ -161,7 +161,8 @@ its lists of cells and villages, and they end at the values that it returns.
   connection or fringe. The chain leads unbroken from a qualifying center to a cell where some of
   them live. Each link runs straight, ends on built-up land, and crosses only permitted kinds of gap,
   within their widths.
-- A chain passes a marked cell that has no residents only by bridging it in that way.
+- A chain passes a marked cell that has no residents only by bridging it in that way. It never
+  passes an unmarked cell that has no residents and no building.
 - The rule that gives a label makes an empty village rural, and one with nobody connected rural
   unless it's standalone. With the same residents, having more of them connected or fewer farming
   never lowers a label. That the rule is given each village's own farm share is only tested.
@@ -189,6 +190,7 @@ threshold, and their villages have slanted edges, holes and separate parts.
   them. So are the steps for work and thresholds, and the list of causes that's made from the steps.
 - That the order of the files' rows, columns, features and keys, of a boundary's points, or of the
   kinds of gap, changes no report, of one year or of two.
+- That listing or leaving out empty land changes no label or explanation of a year.
 - Reading the files and writing the reports. The tables are compared with the model, and each chain
   that `explain` prints is followed over its township. The rest of `explain` is tested on examples.
 - A script runs each command on a million cells, and another uses the library from a new project.

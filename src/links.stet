@@ -17,6 +17,7 @@ pub data Link { from: Size, direction: Direction, gap: List<Size>, to: Size }
 // What the land at the end of a link, or in a center, has to be.
 pub spec fn is_built_up_land(cell: Cell, thresholds: Thresholds) -> Bool {
   if cell.population == 0 and cell.gap is not none { return false }
+  if cell.population == 0 and cell.built_up == 0 { return false }
   cell.built_up >= thresholds.built_up_percent
 }
 

@@ -19,9 +19,11 @@ pub data Thresholds {
 
 pub Thresholds is Json
 
-// A built-up share counts paving, so a gap where nobody lives stays a gap, whatever its share.
+// Where nobody lives, a gap stays a gap however much of it is paved, and bare land is like land
+// that isn't listed, even at a threshold of 0.
 pub fn Thresholds.is_built_up(self, cell: Cell) -> Bool {
-  cell.built_up >= @built_up_percent and (cell.population > 0 or cell.gap is none)
+  cell.built_up >= @built_up_percent
+    and (cell.population > 0 or (cell.gap is none and cell.built_up > 0))
 }
 
 // Whether the cell can be part of a center.
