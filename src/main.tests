@@ -229,3 +229,24 @@ test "at a built_up_percent of 0, bare land connects nobody, listed or not" with
     }
   })
 }
+
+test "compare refuses a renamed gap, until the earlier settings name it too" with scenarios {
+  scenarios.run(main, autostart: false, () => {
+    write_year("earlier", riverside.year())
+    write_year("later", riverside.year("0,0,canal", `"canal": 200`))
+    expect run_command("compare earlier later{each("", " --totals")}") == complains(
+      1,
+      `the later grid uses the gap "canal", which only the later settings name. `
+        + "Add it to gap_meters in the earlier settings, with 0 if it wasn't permitted then",
+    )
+
+    // The later grid has no railway, so the earlier settings needn't name that.
+    write_year("earlier", riverside.year(gap_meters: `"river": 200, "canal": 200`))
+    write_year("later", riverside.year("0,0,canal", `"canal": 200, "railway": 100`))
+    expect run_command("compare earlier later") == prints("""
+      id,name,earlier_label,later_label,causes,earlier_residents,by_growth,by_boundaries,later_residents
+      1,Town,urban,urban,,2000,0,0,2000
+      2,Eastbank,urban,urban,,150,0,0,150
+      """)
+  })
+}
