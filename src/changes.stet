@@ -66,6 +66,15 @@ pub fn compare(earlier: Census, later: Census) -> List<History> {
     }
   }
 
+  // Growth is measured by the earlier thresholds, so they know each gap that the later year does.
+  claim if succeeds {
+    every cell in later.settlements.grid.cells {
+      if cell.gap is some(kind) and later.settlements.thresholds.gap_meters.has(kind) {
+        earlier.settlements.thresholds.gap_meters.has(kind)
+      }
+    }
+  }
+
   if not earlier.settlements.grid.lines_up_with(later.settlements.grid) {
     fail Incomparable.different_cells
   }

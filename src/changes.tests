@@ -157,6 +157,35 @@ test "when one input changes, nothing else is blamed" (seed: u64, changed: Cause
   }
 }
 
+// A new name may go unused, and the earlier settings may have it already. Neither year names
+// ridges.
+test "renaming gaps changes nothing, or is refused for the first name that is new" (seed: u64) {
+  var rng = random.new(seed), earlier = random_township(edit rng)
+  var later = copy earlier
+  for (was, kind) in [("river", "canal"), ("railway", "tramway")] {
+    width = earlier.rules.gap_meters[was]
+    later.rules.gap_meters[kind] = width
+    if rng.chance(0.3) { earlier.rules.gap_meters[kind] = width }
+
+    share = [0.0, 0.1, 1.0][rng.below(3)]
+    for edit plot in later.plots {
+      if plot.gap == was and rng.chance(share) { plot.gap = kind }
+    }
+  }
+
+  first_new = ["canal", "tramway"].first_where(kind => {
+    later.plots.any(plot => plot.gap == kind) and not earlier.rules.gap_meters.has(kind)
+  })
+
+  histories = compared_townships(earlier, later, edit rng) catch e {
+    expect first_new is some(kind) and "{e}".contains("the gap \"{kind}\"")
+    return
+  }
+
+  expect histories.all(history => history.stages.all(stage => stage == history.earlier()))
+  expect first_new is none
+}
+
 test "growth is what would have happened on the earlier boundaries" (seed: u64) {
   var rng = random.new(seed)
   earlier = random_township(edit rng)
