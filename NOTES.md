@@ -10,7 +10,6 @@ SPEC.md is a brief, so these were decided here. The owner should check them agai
 5. **Is a redrawn village's new farm share due to the redrawing?** The input can't tell, so a change in the share is reported as a cause of its own, "work". So a merger with a farming village can lower a label by "work", though nobody changed jobs.
 6. **What happened on land while it was outside the township?** A survey counts nobody there, so the residents of land that is gained or given up always count as "boundaries". If the grid lists that land, it's believed, and building or clearing there is "growth". So a grid that is clipped to the township must leave the outside cells out, and not fill them with zeros.
 7. **Is land that is outside in both years, and listed in only one, empty or unsurveyed?** Here it's empty, so what it connects is "growth". A grid that is cut to a box around the township therefore shows false growth when a new boundary enlarges the box. Calling it unsurveyed would blame real building there on "boundaries".
-8. **Was a kind of gap that only the later settings name permitted before?** Here it wasn't. So relabeling a river as a canal shows as decline, which "thresholds" then undoes. The alternative is to use its later width in both years, which makes a newly permitted kind look like growth.
 10. **Is a gap judged by whole cells?** Here it is, so a limit below `cell_size` bridges nothing.
 12. **Are the tables opened in Excel?** They're plain UTF-8 with ids as given, which suits other programs. Excel may garble names that aren't ASCII, and alter ids that are long or begin with 0. Marks that prevent that would be in other programs' way.
 
@@ -44,3 +43,4 @@ SPEC.md is a brief, so these were decided here. The owner should check them agai
 - Two years' villages are matched by id. One that is in only one year began or ended by "boundaries".
 - "Growth" is any change in the grid, including decline. On land that is inside the township in only one of the years, two things count as "boundaries" instead: its residents, and any cell that the grid doesn't list in the year when it's outside.
 - Two years can't be compared if their cells differ in size or don't line up, or if the earlier boundaries overlap on a cell that the later grid adds.
+- A comparison that is refused for several new kinds of gap names the first, in the order of text. A kind is used if any cell of the later grid is marked with it, even an inhabited one.

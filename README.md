@@ -85,11 +85,12 @@ Where the township gains or gives up land, one of the two surveys knows less abo
   it connects is put down to **boundaries**.
 - A cell that is listed is believed. Leave out land that wasn't surveyed, and don't give it zeros.
 
-Two differences between the files count as **growth** even if nothing was built or cleared:
+Land that is outside the township in both years, and is listed in only one, counts as **growth** even
+if nothing was built or cleared. So list the same such land in both.
 
-- Land that is outside the township in both years is listed in only one. List the same such land in
-  both.
-- The later grid uses a kind of gap that the earlier settings don't name. Name it in both.
+A comparison is refused if the later grid uses a kind of gap that only the later settings name. Add
+it to the earlier settings, with 0 if it wasn't permitted then. If it was only renamed, give it the
+width that its old name had, or the renaming will count as growth.
 
 NOTES.md has the finer rules and the open questions.
 
@@ -172,6 +173,8 @@ its lists of cells and villages, and they end at the values that it returns.
 
 **Two years**
 - Each village of either year is reported, starting and ending with its own years' labels and counts.
+- The earlier settings name each kind of gap that the later grid uses and the later settings name.
+  Which kind a refusal names is only tested.
 - If the grid is the same, no change is put down to growth, however the villages are redrawn. That
   still holds if the grids differ only in the residents of land that was gained or given up.
 - If the villages' ids and boundaries are the same, no change is put down to boundaries.

@@ -39,12 +39,15 @@ pub fn class_residents(histories: [History], label: Label, stage: fn(History) ->
   })
 }
 
-pub type Incomparable = different_cells | earlier_overlap(VillageError)
+pub type Incomparable = different_cells | new_gap(Text) | earlier_overlap(VillageError)
 
 pub Incomparable is Shown {
   fn text(self) -> Text {
     match self {
       :different_cells => "the two grids' cells differ in size, or don't line up"
+      :new_gap(kind) =>
+        "the later grid uses the gap \"{kind}\", which only the later settings name. "
+          + "Add it to gap_meters in the earlier settings, with 0 if it wasn't permitted then"
       :earlier_overlap(overlap) => "on the earlier boundaries, {overlap}"
     }
   }
@@ -79,6 +82,8 @@ pub fn compare(earlier: Census, later: Census) -> List<History> {
     fail Incomparable.different_cells
   }
 
+  if first_new_gap(earlier, later) is some(kind) { fail Incomparable.new_gap(kind) }
+
   thresholds = earlier.settlements.thresholds
   grown =
     reclassify(Survey { grid: grown_grid(earlier, later), villages: earlier.villages, thresholds })
@@ -98,6 +103,18 @@ pub fn compare(earlier: Census, later: Census) -> List<History> {
     ]
     History { id, name: entry.value, stages }
   })
+}
+
+// Returns the first kind of gap, in the order of text, that the later grid uses and only the later
+// thresholds name. The earlier ones wouldn't bridge it, so a renamed river would read as decline.
+fn first_new_gap(earlier: Census, later: Census) -> Text? {
+  before = earlier.settlements.thresholds.gap_meters
+  after = later.settlements.thresholds.gap_meters
+  later.settlements.grid.cells
+    .filter_map(cell => {
+      if cell.gap is some(kind) and after.has(kind) and not before.has(kind) { kind } else { none }
+    })
+    .min()
 }
 
 // Returns the later land, as a survey on the earlier boundaries would have found it. That's the
