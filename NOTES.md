@@ -1,17 +1,7 @@
 # Notes
 
 ## Open questions
-SPEC.md is a brief, so these were decided here. The owner should check them against the official rules.
-
-1. **What is a qualifying center?** Here it's a connected group of dense built-up cells with enough residents. Some official rules name the seat of government instead.
-2. **How do connection and work combine?** Here a well-connected village that mostly farms is fringe, and a large village that hardly farms is urban even with no connection.
-3. **Who gets a cell that a boundary cuts?** Here the village that holds the cell's midpoint gets all of its residents. A village that is smaller than a cell may get none, and is then rural. An inhabited cell on the township's edge is refused if its midpoint is outside, which a real grid will often have. The alternative is to share a cell out by area.
-4. **May a center lie outside the township?** Only if the villages around it are supplied too, and then they are in the totals, since a resident outside every village is refused.
-5. **Is a redrawn village's new farm share due to the redrawing?** The input can't tell, so a change in the share is reported as a cause of its own, "work". So a merger with a farming village can lower a label by "work", though nobody changed jobs.
-6. **What happened on land while it was outside the township?** A survey counts nobody there, so the residents of land that is gained or given up always count as "boundaries". If the grid lists that land, it's believed, and building or clearing there is "growth". So a grid that is clipped to the township must leave the outside cells out, and not fill them with zeros.
-7. **Is land that is outside in both years, and listed in only one, empty or unsurveyed?** Here it's empty, so what it connects is "growth". A grid that is cut to a box around the township therefore shows false growth when a new boundary enlarges the box. Calling it unsurveyed would blame real building there on "boundaries".
-10. **Is a gap judged by whole cells?** Here it is, so a limit below `cell_size` bridges nothing.
-12. **Are the tables opened in Excel?** They're plain UTF-8 with ids as given, which suits other programs. Excel may garble names that aren't ASCII, and alter ids that are long or begin with 0. Marks that prevent that would be in other programs' way.
+- Question 3: **Who gets a cell that a boundary cuts?** Here the village that holds the cell's midpoint gets all of its residents. A village that is smaller than a cell may get none, and is then rural. An inhabited cell on the township's edge is refused if its midpoint is outside, which a real grid will often have. The alternative is to share a cell out by area.
 
 ## Rules that must always hold
 1. Every resident is counted in exactly one village.
@@ -19,12 +9,25 @@ SPEC.md is a brief, so these were decided here. The owner should check them agai
 3. A village that is urban by connection has a chain of neighbors that leads to a qualifying center.
 4. A chain crosses only the gaps that the thresholds permit, and none that is too wide.
 5. The order of the input never changes a label.
-6. Redrawing boundaries is never reported as growth, and growth is never blamed on boundaries. Questions 6 and 7 say what the input can't tell.
+6. Redrawing boundaries is never reported as growth, and growth is never blamed on boundaries. Decisions 6 and 7 say what the input can't tell.
 7. A grid of two or more cells is never accepted from its files with a `cell_size` below its true one.
 8. No chain passes through an uninhabited cell that is marked as a gap, except by bridging it within its permitted width.
 9. Listing or leaving out a cell that has no residents, no building and no gap never changes a label in a year that's accepted both ways.
 
 ## Other rules
+The owner has decided these, which keep the numbers that they had as questions. README.md gives their limits.
+
+- Decision 1: A qualifying center is a linked group of dense built-up cells with enough residents.
+- Decision 2: A well-connected village that mostly farms is fringe, and a large one that hardly farms is urban even with no connection.
+- Decision 4: A center outside the township counts only if the villages around it are supplied too.
+- Decision 5: A change in a farm share is "work", even if the village was redrawn.
+- Decision 6: The residents of land that is gained or given up count as "boundaries". Building or clearing there is "growth", if the grid lists that land.
+- Decision 7: Land that is outside in both years, and listed in only one, is empty in the other.
+- Decision 10: Gaps are measured in whole cells.
+- Decision 12: The tables are plain UTF-8, with ids as given.
+
+The rest:
+
 - A midpoint that is exactly on a boundary goes to the village on its east, or on its north if the boundary runs from west to east. Boundaries are rounded to the millimeter first.
 - Cells that only touch at a corner aren't linked.
 - A gap of several kinds is bridged if each kind is within its own width, so the widths add up.

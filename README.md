@@ -92,7 +92,20 @@ A comparison is refused if the later grid uses a kind of gap that only the later
 it to the earlier settings, with 0 if it wasn't permitted then. If it was only renamed, give it the
 width that its old name had, or the renaming will count as growth.
 
-NOTES.md has the finer rules and the open questions.
+NOTES.md has the finer rules and the open question.
+
+## Limits
+- A center is found by its density and residents. A seat of government isn't one for that alone.
+- Connection alone doesn't make a farming village urban, and a standalone one has no chain to show
+  unless some of its residents are connected.
+- A center outside the township counts only if the villages around it are supplied too, and then
+  they're in the totals.
+- The input can't tell why a farm share changed. So a merger with a farming village can lower a label
+  by **work**, though nobody changed jobs.
+- A grid that is clipped to the township must leave the outside cells out, and not give them zeros.
+  One that is cut to a box around it can show false **growth** when a new boundary enlarges the box.
+- The tables are plain UTF-8, with ids as given. Excel may garble names that aren't ASCII, and alter
+  ids that are long or begin with 0.
 
 ## The library
 Add it to a project with `stet add DIR census/urban_rural`, where DIR is this folder.
