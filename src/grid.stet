@@ -94,13 +94,9 @@ pub fn largest_fit(cells: [Cell]) -> Int? {
 
   first = (try cells.first()).corner
   var largest = 0
-  for at, cell in cells {
+  for cell in cells {
     invariant every size: Int {
       if line_up_at(cells, size) { largest % size == 0 }
-    }
-
-    invariant if largest == 0 {
-      every done in cells[..at] { done.corner == first }
     }
 
     largest = largest.gcd(cell.corner.x - first.x).gcd(cell.corner.y - first.y)
