@@ -90,7 +90,8 @@ if nothing was built or cleared. So list the same such land in both.
 
 A comparison is refused if the later grid uses a kind of gap that only the later settings name. Add
 it to the earlier settings, with 0 if it wasn't permitted then. If it was only renamed, give it the
-width that its old name had, or the renaming will count as growth.
+width that its old name had, or the renaming will count as growth. Renaming only part of a gap can
+count as growth too, since each kind is bridged within its own width.
 
 NOTES.md has the finer rules and the open question.
 

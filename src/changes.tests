@@ -161,7 +161,7 @@ test "when one input changes, nothing else is blamed" (seed: u64, changed: Cause
 // ridges.
 test "renaming gaps changes nothing, or is refused for the first name that is new" (seed: u64) {
   var rng = random.new(seed), earlier = random_township(edit rng)
-  var later = copy earlier
+  var later = copy earlier, is_split = false
   for (was, kind) in [("river", "canal"), ("railway", "tramway")] {
     width = earlier.rules.gap_meters[was]
     later.rules.gap_meters[kind] = width
@@ -171,6 +171,8 @@ test "renaming gaps changes nothing, or is refused for the first name that is ne
     for edit plot in later.plots {
       if plot.gap == was and rng.chance(share) { plot.gap = kind }
     }
+
+    if [was, kind].all(name => later.plots.any(plot => plot.gap == name)) { is_split = true }
   }
 
   first_new = ["canal", "tramway"].first_where(kind => {
@@ -182,8 +184,17 @@ test "renaming gaps changes nothing, or is refused for the first name that is ne
     return
   }
 
-  expect histories.all(history => history.stages.all(stage => stage == history.earlier()))
   expect first_new is none
+  for history in histories {
+    expect history.stages[1..].all(stage => stage == history.later())
+
+    // Renaming only part of a kind makes two kinds, whose widths add up, as in the next test.
+    expect is_split or history.earlier() == history.later()
+  }
+}
+
+test "calling part of a wide river a railway bridges it, and that is a change in the grid" {
+  expect summary(split_at(2, "CC~~~#"), split_at(2, "CC~~=#")) == ["a 0 0 ", "b 0 0 growth"]
 }
 
 test "growth is what would have happened on the earlier boundaries" (seed: u64) {
