@@ -1,7 +1,7 @@
 # Notes
 
 ## Open questions
-- Question 3: **Who gets a cell that a boundary cuts?** Here the village that holds the cell's midpoint gets all of its residents. A village that is smaller than a cell may get none, and is then rural. An inhabited cell on the township's edge is refused if its midpoint is outside, which a real grid will often have. The alternative is to share a cell out by area.
+None.
 
 ## Rules that must always hold
 1. Every resident is counted in exactly one village.
@@ -9,16 +9,20 @@
 3. A village that is urban by connection has a chain of neighbors that leads to a qualifying center.
 4. A chain crosses only the gaps that the thresholds permit, and none that is too wide.
 5. The order of the input never changes a label.
-6. Redrawing boundaries is never reported as growth, and growth is never blamed on boundaries. Decisions 6 and 7 say what the input can't tell.
+6. Redrawing boundaries is never reported as growth, and growth is never blamed on boundaries. Decisions 3, 6 and 7 say what the input can't tell.
 7. A grid of two or more cells is never accepted from its files with a `cell_size` below its true one.
 8. No chain passes through an uninhabited cell that is marked as a gap, except by bridging it within its permitted width.
 9. Listing or leaving out a cell that has no residents, no building and no gap never changes a label in a year that's accepted both ways.
+10. A cell's parts add up to its population, and by area each is less than one resident from its exact proportion.
+11. If every boundary runs along cell edges, both settings of `cut_cells` give the same tables.
+12. Under either setting, an unchanged grid shows no growth, and unchanged boundaries show no change by boundaries.
 
 ## Other rules
 The owner has decided these, which keep the numbers that they had as questions. README.md gives their limits.
 
 - Decision 1: A qualifying center is a linked group of dense built-up cells with enough residents.
 - Decision 2: A well-connected village that mostly farms is fringe, and a large one that hardly farms is urban even with no connection.
+- Decision 3: `cut_cells` says who gets a cell that a boundary cuts: the village that holds its midpoint, or all that have a share of its area. By area, a cell is gained or given up only if the township's share rises from nothing, falls to nothing, or moves by more than 10% of the cell. In any other cell, a change of residents is "growth".
 - Decision 4: A center outside the township counts only if the villages around it are supplied too.
 - Decision 5: A change in a farm share is "work", even if the village was redrawn.
 - Decision 6: The residents of land that is gained or given up count as "boundaries". Building or clearing there is "growth", if the grid lists that land.
@@ -28,14 +32,18 @@ The owner has decided these, which keep the numbers that they had as questions. 
 
 The rest:
 
-- A midpoint that is exactly on a boundary goes to the village on its east, or on its north if the boundary runs from west to east. Boundaries are rounded to the millimeter first.
+- A midpoint that is exactly on a boundary goes to the village on its east, or on its north if the boundary runs from west to east. Boundaries are rounded to the millimeter first. The same goes for the midpoints of a cell's small squares.
+- By area, the residents left over by rounding down go one each to the villages with the largest fractions. Ties go to the first id.
+- By area, a square that is in three villages counts once toward a cell's overlap, and one that is in two parts of the same village isn't an overlap.
+- By area, `explain` names a cell for the village with the largest share, ties to the first id, but the chain's last cell for the village being explained. The line about the center always goes by the largest share, even if the chain ends on that cell.
+- By midpoint, `cuts` lists a cell whose midpoint is in a village too thin to have a share, even if another village's share is 100%.
 - Cells that only touch at a corner aren't linked.
 - A gap of several kinds is bridged if each kind is within its own width, so the widths add up.
 - People who live in a bridged gap aren't connected.
 - Land that the grid doesn't list is never bridged, and nor is a cell with a blank `gap`.
 - A center may span a bridged gap.
 - A chain may pass through any village, whatever its label, and over built-up land that is in none.
-- A village's chain is the one with the fewest links to any of its inhabited cells. Ties go by position on the map.
+- A village's chain is the one with the fewest links to any cell where it has residents. Ties go by position on the map.
 - `explain` rounds the connected share down to two places, or to six if two would put it below a threshold that it meets.
 - A threshold of 0% connected still takes one connected resident.
 - All of a village's residents count toward its class, whether or not they're connected.
@@ -44,6 +52,7 @@ The rest:
 - A boundary that is empty, or is only points and straight lines, counts as lacking.
 - Villages are listed in the order of their ids, as text. A cell of CSV that a spreadsheet would run as a formula gets a `'` before it.
 - Two years' villages are matched by id. One that is in only one year began or ended by "boundaries".
-- "Growth" is any change in the grid, including decline. On land that is inside the township in only one of the years, two things count as "boundaries" instead: its residents, and any cell that the grid doesn't list in the year when it's outside.
-- Two years can't be compared if their cells differ in size or don't line up, or if the earlier boundaries overlap on a cell that the later grid adds.
+- "Growth" is any change in the grid, including decline. On land that is gained or given up, two things count as "boundaries" instead: its residents, and any cell that the grid doesn't list in the year when it's outside. By area, that's the year of the township's smaller share.
+- By area, if a gained cell is left out of the later grid, its clearing is "growth" and the loss of its residents is "boundaries", just as if it were listed with zeros.
+- Two years can't be compared if their `cut_cells` differ, if their cells differ in size or don't line up, or if the earlier boundaries overlap on a cell that the later grid adds.
 - A comparison that is refused for several new kinds of gap names the first, in the order of text. A kind is used if any cell of the later grid is marked with it, even an inhabited one.
