@@ -23,8 +23,7 @@ fn is_straight(ring: [Point]) -> Bool {
 
 // Returns the indexes of the cells that are inside, in the grid's order.
 pub fn Polygon.cells(self, grid: Grid) -> List<Size> {
-  heights = @rings.flat_map(ring => ring.map(point => Int(point.y)))
-  (some(bottom), some(top)) = (heights.min(), heights.max()) else return []
+  (bottom, top) = @bottom_and_top() else return []
 
   var inside = List<Size>()
   var row_start = grid.seek(Int.min_value(), first_corner(grid, bottom))
@@ -42,9 +41,34 @@ pub fn Polygon.cells(self, grid: Grid) -> List<Size> {
   inside
 }
 
+pub fn Polygon.bottom_and_top(self) -> (Int, Int)? {
+  heights = @rings.flat_map(ring => ring.map(point => Int(point.y)))
+  (try heights.min(), try heights.max())
+}
+
+// Returns a polygon that has the same crossings from `bottom` to `top`. It leaves out each point
+// that lies beyond one of those lines along with both its neighbors.
+pub fn Polygon.trimmed(self, bottom: Int, top: Int) -> Polygon {
+  var rings = List<List<Point>>()
+  for ring in @rings {
+    var kept = List<Point>(), before = ring.last() else continue
+    for at, point in ring {
+      after = ring[if at + 1 < ring.size { at + 1 } else { 0 }]
+      highest = max(before.y, max(point.y, after.y))
+      lowest = min(before.y, min(point.y, after.y))
+      if highest >= bottom and lowest <= top { kept.push(point) }
+      before = point
+    }
+
+    if not kept.is_empty() { rings.push(kept) }
+  }
+
+  Polygon { rings }
+}
+
 // Returns each x, from west to east, at which the rings cross the line at `y`. Rounding up keeps
 // the comparison with a midpoint exact, since that is a whole number of millimeters.
-fn Polygon.crossings(self, y: Int) -> List<Int> {
+pub fn Polygon.crossings(self, y: Int) -> List<Int> {
   var found = List<Int>()
   for ring in @rings {
     var a = ring.last() else continue
