@@ -5,6 +5,7 @@ pub module
 import ./src/census
 import ./src/centers
 import ./src/changes
+import ./src/division
 import ./src/explanation
 import ./src/grid
 import ./src/input
@@ -37,6 +38,7 @@ pub type SixPlaces = units.SixPlaces
 
 // One year's answers.
 pub type Census = census.Census
+pub type Part = division.Part
 pub type Label = labels.Label
 pub type Reason = labels.Reason
 pub type Headcount = labels.Headcount
@@ -58,7 +60,7 @@ pub type InputError = input.InputError
 pub type File = input.File
 pub type GridError = grid.GridError
 pub type VillageError = villages.VillageError
-pub type Unclaimed = census.Unclaimed
+pub type Unclaimed = division.Unclaimed
 pub type Incomparable = changes.Incomparable
 
 // Builds a Survey from the text of one year's four files.

@@ -1,31 +1,24 @@
 // The library's main call: `classify` labels every village in one year's survey.
-import ./grid { Cell, Grid }
+import ./division { Division, Part, everyone }
+import ./grid { Grid }
 import ./labels { Headcount, Label, Reason }
 import ./settlements { Chain, Settlements }
 import ./thresholds { Thresholds }
-import ./units { Position }
 import ./villages { Villages }
 
 pub data Survey { grid: Grid, villages: Villages, thresholds: Thresholds }
 
-// A cell has residents, but no village covers it.
-pub data Unclaimed { corner: Position }
-
-pub Unclaimed is Shown {
-  fn text(self) -> Text {
-    "the cell at {@corner} has residents, but is outside every village"
-  }
-}
-
-// `nearest` is the village's inhabited cell that is the fewest links from a center.
+// `nearest` is the village's home that is the fewest links from a center.
 type Tally { count: Headcount = Headcount {}, nearest: Size? = none }
 
-// `owners` has an item for each cell of the grid, and `tallies` has one for each village. The
-// methods take a village's index in `villages.all`.
+// `owners` has the village that each cell of the grid is named for, and `parts` says where its
+// residents are counted. `tallies` has an item for each village. The methods take a village's index
+// in `villages.all`.
 pub type Census {
   pub readonly settlements: Settlements,
   pub readonly villages: Villages,
   pub readonly owners: List<Size?>,
+  pub readonly parts: List<Part>,
   tallies: List<Tally>,
 }
   claim @owners.size == @settlements.grid.cells.size and @tallies.size == @villages.all.size
@@ -33,56 +26,43 @@ pub type Census {
     (owner is not none) == villages.covers(@villages.all, @settlements.grid, at)
   }
 
-  // Each village has the residents of its own cells, and together they have everyone.
-  claim every village, tally in @tallies {
-    tally.count.residents == residents_of(village, @settlements.grid, @owners, @owners.size)
-  }
+  // Each village has the residents of its own parts, and together they have everyone.
+  claim division.add_up(@parts, @settlements.grid.cells)
+  claim every village, tally in @tallies { tally.count.residents == residents_of(village, @parts) }
   claim @tallies.sum(tally => tally.count.residents) == everyone(@settlements.grid.cells)
   claim every village, tally in @tallies {
-    tally.count.connected == connected_of(village, @settlements, @owners, @owners.size)
+    tally.count.connected == connected_of(village, @settlements, @parts)
   }
-  claim every village, tally in @tallies { tally.is_traceable(village, @settlements, @owners) }
+  claim every village, tally in @tallies { tally.is_traceable(village, @settlements, @parts) }
 
 // `nearest` is a home of some of the village's connected residents, or none if it has none.
-spec fn Tally.is_traceable(self, village: Int, grown: Settlements, owners: [Size?]) -> Bool {
+spec fn Tally.is_traceable(self, village: Int, grown: Settlements, parts: [Part]) -> Bool {
   cell = @nearest else return @count.connected == 0
-  @count.connected > 0
-    and is_home(cell, village, grown.grid, owners)
-    and grown.distance(cell) is not none
+  @count.connected > 0 and is_home(cell, village, parts) and is_settled(cell, grown)
 }
 
-// Whether the cell is in the village, and has residents.
-pub spec fn is_home(cell: Int, village: Int, grid: Grid, owners: [Size?]) -> Bool {
-  0 <= cell < grid.cells.size
-    and grid.cells[cell].population > 0
-    and cell < owners.size
-    and owners[cell] is some(owner)
-    and owner == village
-}
-
-spec fn everyone(cells: [Cell]) -> Int { cells.sum(cell => cell.population) }
-
-// The residents that a village has in the grid's first cells, up to `end`.
-pub spec fn residents_of(village: Int, grid: Grid, owners: [Size?], end: Int) -> Int {
-  if not (0 < end <= owners.size and end <= grid.cells.size) { return 0 }
-  here = if owners[end - 1] is some(owner) and owner == village {
-    grid.cells[end - 1].population
-  } else {
-    0
+// Whether the village gets some of the cell's residents.
+pub spec fn is_home(cell: Int, village: Int, parts: [Part]) -> Bool {
+  any part in parts {
+    part.cell == cell and part.village == village and part.residents > 0
   }
+}
 
-  residents_of(village, grid, owners, end - 1) + here
+pub spec fn is_settled(cell: Int, grown: Settlements) -> Bool {
+  0 <= cell < grown.grid.cells.size and grown.distance(cell) is not none
+}
+
+pub spec fn residents_of(village: Int, parts: [Part]) -> Int {
+  parts.sum(part => if part.village == village { part.residents } else { 0 })
 }
 
 // Those of them who live inside a settlement.
-pub spec fn connected_of(village: Int, grown: Settlements, owners: [Size?], end: Int) -> Int {
-  claim 0 <= result <= residents_of(village, grown.grid, owners, end)
+pub spec fn connected_of(village: Int, grown: Settlements, parts: [Part]) -> Int {
+  claim 0 <= result <= residents_of(village, parts)
 
-  if not (0 < end <= owners.size and end <= grown.grid.cells.size) { return 0 }
-  cell = end - 1
-  is_counted = is_home(cell, village, grown.grid, owners) and grown.distance(cell) is not none
-  here = if is_counted { grown.grid.cells[cell].population } else { 0 }
-  connected_of(village, grown, owners, cell) + here
+  parts.sum(part => {
+    if part.village == village and is_settled(part.cell, grown) { part.residents } else { 0 }
+  })
 }
 
 pub fn classify(take survey: Survey) -> Census {
@@ -90,54 +70,44 @@ pub fn classify(take survey: Survey) -> Census {
     identical(result.settlements.grid, old survey.grid)
       and identical(result.settlements.thresholds, old survey.thresholds)
       and identical(result.villages, old survey.villages)
-      and result.owners == result.villages.owners(result.settlements.grid)
+      and division.divide(result.villages, result.settlements.grid) returns divided
+      and identical(result.owners, divided.owners)
+      and identical(result.parts, divided.parts)
   }
 
   Survey { grid, villages, thresholds } = take survey
-  owners = villages.owners(grid)
+  Division { owners, parts } = division.divide(villages, grid)
   grown = settlements.grow(grid, thresholds)
-  tallies = count_residents(grown, owners, villages.all.size)
-  Census { settlements: grown, villages, owners, tallies }
+  tallies = count_residents(grown, parts, villages.all.size)
+  Census { settlements: grown, villages, owners, parts, tallies }
 }
 
-fn count_residents(grown: Settlements, owners: [Size?], village_count: Size) -> List<Tally> {
-  proved require owners.size == grown.grid.cells.size
-  claim if succeeds {
-    result.size == village_count
-      and result.sum(tally => tally.count.residents) == everyone(grown.grid.cells)
-  }
-
-  claim if succeeds {
-    every village, tally in result {
-      tally.count.residents == residents_of(village, grown.grid, owners, owners.size)
-        and tally.count.connected == connected_of(village, grown, owners, owners.size)
-        and tally.is_traceable(village, grown, owners)
-    }
+fn count_residents(grown: Settlements, parts: [Part], village_count: Size) -> List<Tally> {
+  claim result.size == village_count
+    and result.sum(tally => tally.count.residents) == parts.sum(part => part.residents)
+  claim every village, tally in result {
+    tally.count.residents == residents_of(village, parts)
+      and tally.count.connected == connected_of(village, grown, parts)
+      and tally.is_traceable(village, grown, parts)
   }
 
   var tallies = List.filled(village_count, Tally {})
-  for at, cell in grown.grid.cells {
-    if cell.population == 0 { continue }
-    village = owners[at] else fail Unclaimed { corner: cell.corner }
-    tallies[village].add(grown, at)
-  }
-
+  for part in parts { tallies[part.village].add(grown, part) }
   tallies
 }
 
-fn Tally.add(edit self, grown: Settlements, cell: Size) {
-  population = grown.grid.cells[cell].population
-  @count.residents += population
-  distance = grown.distance(cell) else return
-  @count.connected += population
+fn Tally.add(edit self, grown: Settlements, part: Part) {
+  @count.residents += part.residents
+  distance = grown.distance(part.cell) else return
+  @count.connected += part.residents
   if @nearest is some(best) and grown.distance(best) is some(least) and least <= distance { return }
-  @nearest = cell
+  @nearest = part.cell
 }
 
 pub fn Census.count(self, village: Size) -> Headcount {
   require village < @villages.all.size
-  claim result.residents == residents_of(village, @settlements.grid, @owners, @owners.size)
-  claim result.connected == connected_of(village, @settlements, @owners, @owners.size)
+  claim result.residents == residents_of(village, @parts)
+  claim result.connected == connected_of(village, @settlements, @parts)
   claim result.connected <= result.residents
 
   @tallies[village].count
@@ -161,7 +131,7 @@ pub fn Census.chain(self, village: Size) -> Chain? {
   claim (result is not none) == (@count(village).connected > 0)
   claim if result is some(chain) {
     end = chain.reached_after(chain.links.size)
-    @settlements.is_chain_to(chain, end) and is_home(end, village, @settlements.grid, @owners)
+    @settlements.is_chain_to(chain, end) and is_home(end, village, @parts)
   }
 
   // Where nobody lives, it never sets foot on bare land or on a gap. So it can only pass a gap by a

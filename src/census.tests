@@ -1,4 +1,6 @@
+import ./division { Unclaimed }
 import ./sketches { strip, survey }
+import ./units { Position }
 
 test "each village is counted and labeled, and the totals cover everyone" {
   villages = [strip("a", 0, 2), strip("b", 2, 5), strip("c", 5, 8), strip("d", 8, 10)]

@@ -2,7 +2,8 @@
 // the later year's inputs one at a time, and labels every village again after each.
 part attribution
 
-import ./census { Census, Survey, Unclaimed }
+import ./census { Census, Survey }
+import ./division { Unclaimed }
 import ./grid { Cell, Grid }
 import ./labels { Label }
 import ./villages { Village, VillageError, Villages }
