@@ -21,6 +21,7 @@ import ./src/villages
 pub type Survey = census.Survey
 pub type Texts = input.Texts
 pub type Grid = grid.Grid
+pub type CutCells = grid.CutCells
 pub type Cell = grid.Cell
 pub type Villages = villages.Villages
 pub type Village = villages.Village

@@ -22,8 +22,10 @@ pub type Census {
   tallies: List<Tally>,
 }
   claim @owners.size == @settlements.grid.cells.size and @tallies.size == @villages.all.size
-  claim every at, owner in @owners {
-    (owner is not none) == villages.covers(@villages.all, @settlements.grid, at)
+  claim if @settlements.grid.cut_cells is :midpoint {
+    every at, owner in @owners {
+      (owner is not none) == villages.covers(@villages.all, @settlements.grid, at)
+    }
   }
 
   // Each village has the residents of its own parts, and together they have everyone.

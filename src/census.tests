@@ -1,5 +1,5 @@
 import ./division { Unclaimed }
-import ./sketches { strip, survey }
+import ./sketches { band, strip, survey, survey_by_area }
 import ./units { Position }
 
 test "each village is counted and labeled, and the totals cover everyone" {
@@ -38,4 +38,13 @@ test "empty land may be outside every village, but a resident may not" {
 test "a survey may be empty" {
   expect classify(survey([], [])).totals() == Totals {}
   expect classify(survey([], [strip("a", 0, 1)])).reason(0) == :no_residents
+}
+
+test "by area, a part of a settled cell is connected, but a share with no residents has no chain" {
+  census = classify(
+    survey_by_area(["CC#."], [band("a", 0, 270), band("b", 270, 298), band("c", 298, 400)])
+  )
+  expect census.count(1) == Headcount { residents: 3, connected: 3 }
+  expect census.chain(1).map(chain => chain.links.map(link => link.to)) == [2]
+  expect census.count(2) == Headcount { residents: 10, connected: 0 } and census.chain(2) is none
 }

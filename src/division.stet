@@ -1,5 +1,6 @@
 // Divides each cell's residents among the villages.
 import ./grid { Cell, Grid }
+import ./shares { Share }
 import ./units { Position }
 import ./villages { Villages }
 
@@ -19,6 +20,8 @@ pub data Part { cell: Size, village: Size, residents: u32 } where residents > 0
 // then of the villages.
 pub data Division { owners: List<Size?>, parts: List<Part> }
 
+type People = Decimal(0)
+
 pub spec fn everyone(cells: [Cell]) -> Int { cells.sum(cell => cell.population) }
 
 // Whether each cell's parts add up to its population, and together they have everyone.
@@ -35,7 +38,10 @@ pub fn divide(township: Villages, grid: Grid) -> Division {
     result.owners.size == grid.cells.size and add_up(result.parts, grid.cells)
   }
 
-  by_midpoint(grid, township.owners(grid))
+  match grid.cut_cells {
+    :midpoint => by_midpoint(grid, township.owners(grid))
+    :area => by_area(grid, township.shares(grid, shares.tolerance))
+  }
 }
 
 fn by_midpoint(grid: Grid, take owners: List<Size?>) -> Division {
@@ -57,4 +63,30 @@ fn by_midpoint(grid: Grid, take owners: List<Size?>) -> Division {
   }
 
   Division { owners, parts }
+}
+
+fn by_area(grid: Grid, held: [List<Share>]) -> Division {
+  var parts = List<Part>()
+  for at, cell in grid.cells {
+    if cell.population == 0 { continue }
+    if held[at].is_empty() { fail Unclaimed { corner: cell.corner } }
+    parts.append(split(at, cell.population, held[at]))
+  }
+
+  // The shares are in the order of the ids, so a tie goes to the first.
+  owners = held.map(found => found.max_by(share => share.squares)?.village)
+  Division { owners, parts }
+}
+
+// Each part is rounded down, and those left over go to the largest fractions, ties to the first.
+fn split(cell: Size, population: u32, held: [Share]) -> List<Part> {
+  amounts = People.units(population).split_by_weights(held.map(share => Int(share.squares)))
+    else panic("the cell has a share")
+  var parts = List<Part>()
+  for at, share in held {
+    residents = u32(amounts[at].units)
+    if residents > 0 { parts.push(Part { cell, village: share.village, residents }) }
+  }
+
+  parts
 }

@@ -4,6 +4,10 @@ import ./units { Percent, Position }
 // The length of a cell's side, in meters.
 pub type CellSize = Int where 1 <= it <= 1_000_000_000
 
+// Who gets the residents of a cell that a boundary cuts: the village that holds its midpoint, or
+// all that have a share of its area.
+pub type CutCells = midpoint | area
+
 pub data Cell {
   corner: Position,  // The south-west corner.
   population: u32,
@@ -24,13 +28,23 @@ pub GridError is Shown {
 
 // The cells are kept in rows from south to north, each from west to east, so nothing that reads a
 // Grid can depend on the order of the input. Other modules refer to a cell by its index here.
-pub type Grid { pub readonly cell_size: CellSize, pub readonly cells: List<Cell> }
+pub type Grid {
+  pub readonly cell_size: CellSize,
+  pub readonly cut_cells: CutCells,
+  pub readonly cells: List<Cell>,
+}
   claim is_in_order(@cells)
 
-pub fn Grid.new(cell_size: CellSize, take cells: List<Cell>) -> Grid fails GridError {
+pub fn Grid.new(
+  cell_size: CellSize,
+  take cells: List<Cell>,
+  cut_cells: CutCells = :midpoint,
+) -> Grid fails GridError {
   // No cell is lost, changed or made up.
   claim if succeeds {
-    result.cell_size == cell_size and is_permutation(result.cells, old cells)
+    result.cell_size == cell_size
+      and result.cut_cells == cut_cells
+      and is_permutation(result.cells, old cells)
   }
 
   // A grid's own cells make that grid again.
@@ -45,16 +59,21 @@ pub fn Grid.new(cell_size: CellSize, take cells: List<Cell>) -> Grid fails GridE
     }
   }
 
-  Grid { cell_size, cells }
+  Grid { cell_size, cut_cells, cells }
 }
 
 // The same cells in another order make the same Grid.
-pub fn order_is_ignored(cell_size: CellSize, a: [Cell], b: [Cell]) -> ProofOnly<Bool> {
+pub fn order_is_ignored(
+  cell_size: CellSize,
+  cut_cells: CutCells,
+  a: [Cell],
+  b: [Cell],
+) -> ProofOnly<Bool> {
   proved require is_permutation(a, b)
   claim if succeeds { result }
 
-  first = Grid.new(cell_size, a)
-  second = Grid.new(cell_size, b)
+  first = Grid.new(cell_size, a, cut_cells)
+  second = Grid.new(cell_size, b, cut_cells)
   proof permutation_sorted(first.cells, second.cells, comes_before)
   proof_only(identical(first, second))
 }

@@ -1,5 +1,6 @@
 // Random village boundaries. The land is cut into triangles, and each village gets some of them, so
 // a model can find a cell's village without reading the outlines that the library is given.
+import arrays
 import random { Rng }
 
 // The land is this many cells wide and high.
@@ -62,12 +63,53 @@ fn lattice_line(edit rng: Rng, index: Int, is_square: Bool) -> Int {
 // Returns the id of the village that holds the cell's midpoint.
 pub fn owner_at(parcels: [Parcel], column: Int, row: Int) -> Text? {
   midpoint = Spot { x: column * 4 + 2, y: row * 4 + 2 }
-  parcel = parcels.first_where(found => {
-    [a, b, c] = found.corners
-    is_left_of(midpoint, a, b) and is_left_of(midpoint, b, c) and is_left_of(midpoint, c, a)
-  }) else panic("the parcels cover the land")
-
+  parcel = parcels.first_where(found => is_inside(midpoint, found.corners))
+    else panic("the parcels cover the land")
   parcel.owner
+}
+
+// Returns how many of the cell's 100 by 100 squares each village holds, in the order of their ids.
+pub fn squares_at(parcels: [Parcel], column: Int, row: Int) -> List<(Text, Int)> {
+  var found = Map<Text, Int>()
+  for parcel in parcels {
+    id = parcel.owner else continue
+
+    // Here the unit is half of a square, and the cell begins at 0.
+    corners = arrays.map(parcel.corners, spot => {
+      Spot { x: (spot.x - column * 4) * 50, y: (spot.y - row * 4) * 50 }
+    })
+
+    squares = squares_inside(corners, Spot { x: 1, y: 1 }, Spot { x: 199, y: 199 })
+    if squares > 0 { found.get_or_insert(id, 0) += squares }
+  }
+
+  found.map((id, squares) => (id, squares)).sorted()
+}
+
+// Counts the midpoints in a block, from the south-west one to the north-east one. It's halved until
+// it's all inside the triangle, or all outside one edge.
+fn squares_inside(triangle: [Spot; 3], low: Spot, high: Spot) -> Int {
+  block = [low, Spot { x: high.x, y: low.y }, high, Spot { x: low.x, y: high.y }]
+  (width, height) = ((high.x - low.x) / 2 + 1, (high.y - low.y) / 2 + 1)
+  if block.all(spot => is_inside(spot, triangle)) { return width * height }
+  for at, from in triangle {
+    if not block.any(spot => is_left_of(spot, from, triangle[(at + 1) % 3])) { return 0 }
+  }
+
+  if width > height {
+    x = low.x + width / 2 * 2
+    squares_inside(triangle, low, Spot { ..high, x: x - 2 })
+      + squares_inside(triangle, Spot { ..low, x }, high)
+  } else {
+    y = low.y + height / 2 * 2
+    squares_inside(triangle, low, Spot { ..high, y: y - 2 })
+      + squares_inside(triangle, Spot { ..low, y }, high)
+  }
+}
+
+fn is_inside(spot: Spot, triangle: [Spot; 3]) -> Bool {
+  [a, b, c] = triangle
+  is_left_of(spot, a, b) and is_left_of(spot, b, c) and is_left_of(spot, c, a)
 }
 
 // A spot that is on the line is nudged to the east, and if it's still on it, to the north.

@@ -2,8 +2,9 @@
 import random { Rng }
 import ./census
 import ./explanation
+import ./grid { CutCells }
 import ./labels
-import ./maps { side }
+import ./maps { side, squares_at }
 import ./tables
 import ./thresholds { Thresholds }
 import ./townships { Plot, Township, random_township, random_township_with_margin }
@@ -75,11 +76,35 @@ pub fn settled_layers(township: Township) -> List<List<Plot>> {
 
 pub fn people(plots: [Plot]) -> Int { plots.sum(plot => plot.people) }
 
-// Returns the inhabited plots of each village that has any.
+// Returns the residents that each village gets of an inhabited plot.
+pub fn parts(township: Township, plot: Plot) -> Map<Text, Int> {
+  if township.cut_cells is :midpoint {
+    owner = township.owner(plot) else panic("each resident is in a village")
+    return Map.of_pairs([(owner, plot.people)])
+  }
+
+  held = squares_at(township.parcels, plot.column, plot.row)
+  total = held.sum(share => share.1)
+  var found = Map.of(held, ((id, squares)) => (id, plot.people * squares / total))
+  by_fraction = held.map(((id, squares)) => (-(plot.people * squares % total), id)).sorted()
+  for (_, id) in by_fraction[..plot.people - found.values().sum()] { found[id] += 1 }
+  found
+}
+
+// Returns the plots in which each village has residents, and how many.
+fn residents_by_village(township: Township) -> Map<Text, Map<Plot, Int>> {
+  var found = Map.of(township.farms.keys(), id => (id, Map<Plot, Int>()))
+  for plot in township.plots.filter(plot => plot.people > 0) {
+    for id, residents in parts(township, plot) {
+      if residents > 0 { found[id][plot] = residents }
+    }
+  }
+
+  found
+}
+
 pub fn homes_by_village(township: Township) -> Map<Text, List<Plot>> {
-  township.plots.filter(plot => plot.people > 0).group_by(plot => {
-    township.owner(plot) else panic("each resident is in a village")
-  })
+  Map.of_pairs(residents_by_village(township).map((id, homes) => (id, homes.keys())))
 }
 
 // Returns the label and the reason, as the table in README.md has them.
@@ -106,11 +131,12 @@ pub data Outcome { label: Text, reason: Text, residents: Int, connected: Int }
 // Returns each village's outcome, in the order of their ids.
 pub fn outcomes(township: Township) -> Map<Text, Outcome> {
   settled = settled_layers(township)
-  all_homes = homes_by_village(township)
+  all_homes = residents_by_village(township)
   Map.of(township.farms.keys(), id => {
-    homes = all_homes.get(id) else []
-    residents = people(homes)
-    connected = people(homes.filter(plot => settled.any(layer => layer.has(plot))))
+    homes = all_homes[id]
+    residents = homes.values().sum()
+    connected =
+      homes.keys().filter(plot => settled.any(layer => layer.has(plot))).sum(plot => homes[plot])
     (label, reason) = verdict(township.rules, township.farms[id], residents, connected)
     (id, Outcome { label, reason, residents, connected })
   })
@@ -141,10 +167,11 @@ fn grown_plot(earlier: Township, later: Township, column: Int, row: Int) -> Plot
 
 test "counts, labels, reasons and chains match the model" (seed: u64, has_margin: Bool) {
   var rng = random.new(seed)
+  cut_cells = each(CutCells.all)
   township = if has_margin {
-    random_township_with_margin(edit rng)
+    random_township_with_margin(edit rng, cut_cells)
   } else {
-    random_township(edit rng)
+    random_township(edit rng, cut_cells)
   }
 
   classified = census.classify(township.survey(edit rng))
@@ -180,7 +207,7 @@ test "counts, labels, reasons and chains match the model" (seed: u64, has_margin
 
 test "the order of the input changes no label, and no word of an explanation" (seed: u64) {
   var rng = random.new(seed)
-  township = random_township(edit rng)
+  township = random_township(edit rng, each(CutCells.all))
   first = census.classify(township.survey(edit rng))
   second = census.classify(township.survey(edit rng))
   expect tables.village_labels(first) == tables.village_labels(second)
@@ -206,7 +233,7 @@ test "the paving of gaps where nobody lives changes no word of an explanation" (
 
 test "listing or leaving out empty land changes no word of an explanation" (seed: u64) {
   var rng = random.new(seed)
-  township = random_township_with_margin(edit rng)
+  township = random_township_with_margin(edit rng, each(CutCells.all))
   plots = township.plots.filter(plot => plot.people > 0 or plot.built_up > 0 or plot.gap != "")
   expected = explanations(Township { ..township, plots }, edit rng)
   expect explanations(township, edit rng) == expected

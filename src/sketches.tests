@@ -63,6 +63,17 @@ pub fn strip(id: Str, west: Int, east: Int, farm_percent: Percent = 20) -> Villa
   Village { id, name: id.upper_ascii(), farm_percent, boundary: [columns(west, east)] }
 }
 
+// A village from `west` to `east` in meters, which needn't be on the edges of cells.
+pub fn band(id: Str, west: Int, east: Int) -> Village {
+  corners = [(west, 0), (east, 0), (east, 10_000), (west, 10_000)]
+  outline = corners.map(((x, y)) => Point { x: x * 1000, y: y * 1000 })
+  Village { ..strip(id, 0, 1), boundary: [Polygon { rings: [outline] }] }
+}
+
+pub fn survey_by_area(rows: [Str], take villages: List<Village>) -> Survey {
+  Survey { ..survey([], villages), grid: Grid.new(100, sketch_cells(rows), :area) }
+}
+
 pub fn survey(rows: [Str], take villages: List<Village>) -> Survey {
   Survey { grid: sketch(rows), villages: Villages.new(villages), thresholds: usual_thresholds() }
 }

@@ -1,8 +1,8 @@
 // Random townships, in plain numbers that a model can read without the library's help.
 import random { Rng }
 import ./census { Survey }
-import ./grid { Cell, CellSize, Grid }
-import ./maps { Parcel, Spot, outline, owner_at, random_map, side }
+import ./grid { Cell, CellSize, CutCells, Grid }
+import ./maps { Parcel, Spot, outline, owner_at, random_map, side, squares_at }
 import ./polygons { Point, Polygon }
 import ./thresholds { Thresholds }
 import ./units { Percent, Position }
@@ -17,6 +17,7 @@ fn Plot.index(self) -> Int { @row * side + @column }
 // of their ids.
 pub data Township {
   cell_size: CellSize,
+  cut_cells: CutCells,
   origin: Position,
   plots: List<Plot>,
   farms: Map<Text, Percent>,
@@ -27,12 +28,13 @@ pub data Township {
 fn pick<T: Copy>(edit rng: Rng, choices: [T]) -> T { choices[rng.below(choices.size)] }
 
 // A township may lie across the origin, or far from it.
-pub fn random_township(edit rng: Rng) -> Township {
+pub fn random_township(edit rng: Rng, cut_cells: CutCells = :midpoint) -> Township {
   cell_size = pick<CellSize>(edit rng, [1, 25, 100, 333, 2000])
   corners: List<Int> = [0, -3 * cell_size - 30, 38_500_007, -999_000_000]
   farms = Map.of_pairs(List.filled_by(6, at => ("v{at}", random_farm_share(edit rng))))
   Township {
     cell_size,
+    cut_cells,
     origin: Position { x: pick(edit rng, corners), y: pick(edit rng, corners) },
     plots: random_plots(edit rng),
     parcels: random_map(edit rng, farms.keys().map(id => some(id))),
@@ -42,8 +44,8 @@ pub fn random_township(edit rng: Rng) -> Township {
 }
 
 // Some of the land is outside the township, and may still be built-up.
-pub fn random_township_with_margin(edit rng: Rng) -> Township {
-  township = random_township(edit rng)
+pub fn random_township_with_margin(edit rng: Rng, cut_cells: CutCells = :midpoint) -> Township {
+  township = random_township(edit rng, cut_cells)
   owners = township.farms.keys().map(id => some(id)) + [none]
   Township { ..township, parcels: random_map(edit rng, owners) }.without_outsiders()
 }
@@ -134,7 +136,12 @@ pub fn random_rules(edit rng: Rng, cell_size: CellSize) -> Thresholds {
   }
 }
 
-pub fn Township.owner(self, plot: Plot) -> Text? { owner_at(@parcels, plot.column, plot.row) }
+// Returns the village that the plot is named for.
+pub fn Township.owner(self, plot: Plot) -> Text? {
+  if @cut_cells is :midpoint { return owner_at(@parcels, plot.column, plot.row) }
+  held = squares_at(@parcels, plot.column, plot.row)
+  held.first_where(share => held.all(other => other.1 <= share.1)).map(share => share.0)
+}
 
 pub fn Township.covers(self, column: Int, row: Int) -> Bool {
   owner_at(@parcels, column, row) is not none
@@ -166,7 +173,7 @@ pub fn Township.survey(self, edit rng: Rng) -> Survey {
   rng.shuffle(edit all)
   rng.shuffle(edit gaps)
   thresholds = Thresholds { ..@rules, gap_meters: Map.of_pairs(gaps) }
-  Survey { grid: Grid.new(@cell_size, cells), villages: Villages.new(all), thresholds }
+  Survey { grid: Grid.new(@cell_size, cells, @cut_cells), villages: Villages.new(all), thresholds }
 }
 
 // This is a millimeter across, and holds no cell's midpoint.

@@ -1,6 +1,7 @@
 // The villages, and which of them each cell belongs to.
 import ./grid { Grid }
 import ./polygons { Polygon }
+import ./shares { Share, Squares }
 import ./units { Percent, Position }
 
 pub data Village {
@@ -73,8 +74,8 @@ pub fn Villages.find(self, id: Str) -> Size? {
   if @all.get(at)?.id == id { at } else { none }
 }
 
-// Returns the village of each cell, or none for a cell that is outside them all. An overlap is
-// refused, since any choice between the two villages would be a guess.
+// Returns the village that holds each cell's midpoint, or none if it's outside them all. An overlap
+// is refused, since any choice between the two villages would be a guess.
 pub fn Villages.owners(self, grid: Grid) -> List<Size?> fails VillageError {
   claim if succeeds { result.size == grid.cells.size }
 
@@ -107,6 +108,16 @@ pub fn Villages.owners(self, grid: Grid) -> List<Size?> fails VillageError {
   }
 
   owners
+}
+
+// Returns each cell's shares, in the order of the villages. A cell is refused if more than
+// `max_overlap` of its squares are in several of them.
+internal fn Villages.shares(self, grid: Grid, max_overlap: Squares) -> List<List<Share>>
+    fails VillageError {
+  shares.measure(@all.map(village => village.boundary), grid, max_overlap) catch overlap {
+    corner = grid.cells[overlap.cell].corner
+    fail VillageError.overlap(@all[overlap.first].id, @all[overlap.second].id, corner)
+  }
 }
 
 pub spec fn covers(all: [Village], grid: Grid, at: Int) -> Bool {
