@@ -2,7 +2,7 @@
 import printf
 import unicode
 import ./census { Census }
-import ./grid { Grid }
+import ./grid { CutCells, Grid }
 import ./labels { Headcount, Reason }
 import ./links { Link }
 import ./settlements { Chain }
@@ -13,20 +13,22 @@ pub fn explain(census: Census, village: Size) -> Text {
   require village < census.villages.all.size
 
   reason = census.reason(village)
-  heading = "{village_name(census, village)} is {reason.label.name}: {sentence(reason)}."
-  chain = census.chain(village).map(found => describe_chain(census, found))
+  why = sentence(reason, census.settlements.grid.cut_cells)
+  heading = "{village_name(census, village)} is {reason.label.name}: {why}."
+  chain = census.chain(village).map(found => describe_chain(census, found, village))
     else "No chain leads from a qualifying center to any of its residents.\n"
   "{heading}\n\n{describe_measures(census, village)}\n{chain}"
 }
 
-table sentence(reason: Reason) -> Str {
-  :no_residents          => "no inhabited cell has its midpoint in the village"
-  :connected             => "enough residents are connected, and few enough farm"
-  :standalone            => "it's large enough, and few enough farm, to need no connection"
-  :connected_but_farming => "enough residents are connected to be urban, but too many farm"
-  :partly_connected      => "enough residents are connected to be fringe, but not urban"
-  :barely_connected      => "too few residents are connected, and it isn't urban by itself"
-  :not_connected         => "no residents are connected, and it isn't urban by itself"
+table sentence(reason: Reason, cut_cells: CutCells) -> Str {
+  :no_residents          | :midpoint => "no inhabited cell has its midpoint in the village"
+  :no_residents          | :area     => "it gets no residents from any cell"
+  :connected             | _         => "enough residents are connected, and few enough farm"
+  :standalone            | _         => "it's large enough, and few enough farm, to need no connection"
+  :connected_but_farming | _         => "enough residents are connected to be urban, but too many farm"
+  :partly_connected      | _         => "enough residents are connected to be fringe, but not urban"
+  :barely_connected      | _         => "too few residents are connected, and it isn't urban by itself"
+  :not_connected         | _         => "no residents are connected, and it isn't urban by itself"
 }
 
 fn describe_measures(census: Census, village: Size) -> Text {
@@ -70,12 +72,15 @@ fn shown_share(count: Headcount, limits: Thresholds) -> SixPlaces? {
 
 fn percent(value: SixPlaces) -> Text { "{value.text().without_trailing_zeros()}%" }
 
-fn describe_chain(census: Census, chain: Chain) -> Text {
+fn describe_chain(census: Census, chain: Chain, village: Size) -> Text {
   land = census.settlements.grid
   center = census.settlements.centers[chain.center]
   heart = center.heart(land)
   var rows: List<List<Text>> = [step(census, chain.start, "in the center")]
   for link in chain.links { rows.push(step(census, link.to, describe_gap(land, link))) }
+
+  // The chain ends among this village's residents, even if another has more of that cell.
+  rows[chain.links.size][1] = village_name(census, village)
 
   var neighbors = rows.map(row => row[1])
   neighbors.dedup()

@@ -1,6 +1,6 @@
 import random
 import ./model
-import ./sketches { strip, survey }
+import ./sketches { band, strip, survey, survey_by_area }
 import ./townships { Plot, Township, random_township_with_margin }
 
 fn explained(row: Str, village: Size) -> Text {
@@ -28,6 +28,21 @@ test "a village with no residents has no share and no chain" {
   expect not text.contains("%)") and text.contains("No chain leads")
 }
 
+test "by area, a village with no residents isn't told of midpoints" {
+  year = survey_by_area(["."], [band("a", 0, 99), band("b", 99, 100)])
+  expect explain(census.classify(year), 1)
+    .starts_with("B (b) is rural: it gets no residents from any cell.\n")
+}
+
+test "by area, a chain that ends in the center is the village's, but the center keeps its name" {
+  year = survey_by_area(["CC"], [band("a", 20, 200), band("b", 0, 20)])
+  expect explain(census.classify(year), 1).lines()[7..] == [
+    "Center: 200 residents around (0, 0), in A (a)",
+    "Chain: B (b)",
+    "  (0, 0)  B (b)  in the center",
+  ]
+}
+
 // Splits a line of a table at its runs of spaces.
 fn columns_of(line: Str) -> List<Text> {
   line.split_text("  ").filter_map(part => if part.is_blank() { none } else { copy part.trim() })
@@ -38,8 +53,10 @@ fn printed_corner(township: Township, plot: Plot) -> Text {
   "({corner.x}, {corner.y})"
 }
 
+fn printed_name(id: Str) -> Text { "{id.upper_ascii()} ({id})" }
+
 fn printed_owner(township: Township, plot: Plot) -> Text {
-  township.owner(plot).map(id => "{id.upper_ascii()} ({id})") else "no village"
+  township.owner(plot).map(id => printed_name(id)) else "no village"
 }
 
 // Returns the column that says what lies between two plots, if anything does.
@@ -54,13 +71,14 @@ fn printed_crossing(township: Township, from: Plot, to: Plot) -> List<Text> {
 }
 
 // Follows the printed chain over the township's plots, as staff would on a map, and returns them.
-fn walk(township: Township, lines: [Str]) -> List<Plot> {
+fn walk(township: Township, lines: [Str], id: Str) -> List<Plot> {
   var path = List<Plot>()
-  for line in lines {
+  for at, line in lines {
     columns = columns_of(line)
     plot = township.plots.first_where(found => printed_corner(township, found) == columns[0])
       else panic("each step is on a cell of the grid")
-    expect columns[1] == printed_owner(township, plot)
+    expect columns[1]
+      == if at == lines.size - 1 { printed_name(id) } else { printed_owner(township, plot) }
     if path.last() is some(previous) {
       expect model.are_neighbors(township, previous, plot)
       expect columns[2..] == printed_crossing(township, previous, plot)
@@ -84,7 +102,7 @@ fn printed_center(township: Township, start: Plot) -> Text {
 
 test "a printed chain is a shortest walk from a center to one of the village's homes" (seed: u64) {
   var rng = random.new(seed)
-  township = random_township_with_margin(edit rng)
+  township = random_township_with_margin(edit rng, each(CutCells.all))
   classified = census.classify(township.survey(edit rng))
   settled = model.settled_layers(township)
   all_homes = model.homes_by_village(township)
@@ -97,12 +115,13 @@ test "a printed chain is a shortest walk from a center to one of the village's h
       continue
     }
 
-    path = walk(township, lines[2..])
+    path = walk(township, lines[2..], id)
     expect path.size == fewest_links + 1
     expect settled[0].has(path[0]) and homes.has(path[fewest_links])
     expect lines[0] == printed_center(township, path[0])
 
-    neighbors = path.map(plot => printed_owner(township, plot)).chunks_by(name => name)
+    names = path[..fewest_links].map(plot => printed_owner(township, plot)) + [printed_name(id)]
+    neighbors = names.chunks_by(name => name)
     expect lines[1] == "Chain: {neighbors.map(run => run[0]).join(" > ")}"
   }
 }
