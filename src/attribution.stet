@@ -75,9 +75,12 @@ pub spec fn cover_alike(a: [Village], b: [Village], grid: Grid) -> Bool {
   every at in 0..grid.cells.size { not changes_hands(a, b, grid, at) }
 }
 
-// Whether the cell is inside the township in just one of the years.
+// Whether the township has a share of the cell in just one of the years, or its shares differ by
+// more than 10% of the cell. By midpoint, that's when the cell is inside in just one of the years.
 pub spec fn changes_hands(a: [Village], b: [Village], grid: Grid, at: Int) -> Bool {
-  villages.covers(a, grid, at) != villages.covers(b, grid, at)
+  before = villages.township_share(a, grid, at)
+  after = villages.township_share(b, grid, at)
+  (before == 0) != (after == 0) or (after - before).abs() * 100 > 10 * (100 * 100)
 }
 
 spec fn has_no_growth(earlier: Census, later: Census) -> Bool {

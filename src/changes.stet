@@ -6,6 +6,7 @@ import ./census { Census, Survey }
 import ./division { Unclaimed }
 import ./grid { Cell, Grid }
 import ./labels { Label }
+import ./shares { Squares }
 import ./villages { Village, VillageError, Villages }
 
 // The causes, in the order in which they're brought in. Growth is any change in the grid, and
@@ -40,12 +41,14 @@ pub fn class_residents(histories: [History], label: Label, stage: fn(History) ->
   })
 }
 
+// `different_cells` covers `cut_cells` too, since a new case would break a caller's `match`.
 pub type Incomparable = different_cells | new_gap(Text) | earlier_overlap(VillageError)
 
 pub Incomparable is Shown {
   fn text(self) -> Text {
     match self {
-      :different_cells => "the two grids' cells differ in size, or don't line up"
+      :different_cells =>
+        "the two grids' cells differ in size, or don't line up, or the years' cut_cells differ"
       :new_gap(kind) =>
         "the later grid uses the gap \"{kind}\", which only the later settings name. "
           + "Add it to gap_meters in the earlier settings, with 0 if it wasn't permitted then"
@@ -79,7 +82,12 @@ pub fn compare(earlier: Census, later: Census) -> List<History> {
     }
   }
 
-  if not earlier.settlements.grid.lines_up_with(later.settlements.grid) {
+  // A change of method would be blamed on something else.
+  claim if succeeds {
+    earlier.settlements.grid.cut_cells == later.settlements.grid.cut_cells
+  }
+
+  if earlier.settlements.grid.mismatch(later.settlements.grid) is not none {
     fail Incomparable.different_cells
   }
 
@@ -118,13 +126,29 @@ fn first_new_gap(earlier: Census, later: Census) -> Text? {
     .min()
 }
 
+type Transfer = gained | given_up
+
+// Returns what became of each cell, given the township's share of it in each year.
+fn transfers(before: [Squares], after: [Squares]) -> List<Transfer?> {
+  List.filled_by(before.size, at => transfer(before[at], after[at]))
+}
+
+// A small shift of the township's edge is taken to have moved no homes.
+fn transfer(before: Squares, after: Squares) -> Transfer? {
+  if before == after { return none }
+  if before > 0 and after > 0 and (after - before).abs() <= shares.tolerance { return none }
+  if after > before { :gained } else { :given_up }
+}
+
 // Returns the later land, as a survey on the earlier boundaries would have found it. That's the
 // later grid, except on land that the township gained or gave up. A survey counts nobody outside
 // the township, so there the residents stay as they were, or those who were handed to another
 // township would seem to have moved away. A survey needn't list land outside the township either,
-// and if it didn't, nothing is known to have changed there.
+// and if it didn't, nothing is known to have changed there. By area, such a cell is taken to be
+// outside in the year of the township's smaller share.
 fn grown_grid(earlier: Census, later: Census) -> Grid {
   proved require earlier.settlements.grid.cell_size == later.settlements.grid.cell_size
+  proved require earlier.settlements.grid.cut_cells == later.settlements.grid.cut_cells
   claim if has_no_growth(earlier, later) { identical(result, earlier.settlements.grid) }
   claim if has_same_land(earlier, later) { identical(result, later.settlements.grid) }
   claim every at in 0..later.settlements.grid.cells.size {
@@ -134,32 +158,38 @@ fn grown_grid(earlier: Census, later: Census) -> Grid {
   before = earlier.settlements.grid
   after = later.settlements.grid
   var cells = List<Cell>()
-  was_covered = earlier.villages.coverage(after)
+  later_land = transfers(earlier.villages.township_shares(after), later.township_shares())
   for at, cell in after.cells {
     invariant if has_no_growth(earlier, later) { identical(cells, before.cells[..at]) }
     invariant if has_same_land(earlier, later) { identical(cells, after.cells[..at]) }
     invariant every done in 0..at { has_growth_at(cells, earlier, later, done) }
 
-    if was_covered[at] == (later.owners[at] is not none) {
+    if later_land[at] is none {
       cells.push(cell)
     } else if before.find(cell.corner.x, cell.corner.y) is some(same) {
       cells.push(Cell { ..cell, population: before.cells[same].population })
-    } else if was_covered[at] {
-      cells.push(cell)
+    } else if later_land[at] == :given_up {
+      cells.push(Cell { ..cell, population: 0 })
     }
   }
 
-  is_covered = later.villages.coverage(before)
+  earlier_land = transfers(earlier.township_shares(), later.villages.township_shares(before))
   for at, cell in before.cells {
     invariant if has_no_growth(earlier, later) { identical(cells, before.cells) }
     invariant if has_same_land(earlier, later) { identical(cells, after.cells) }
     invariant every done in 0..after.cells.size { has_growth_at(cells, earlier, later, done) }
 
-    is_given_up = earlier.owners[at] is not none and not is_covered[at]
-    if is_given_up and after.find(cell.corner.x, cell.corner.y) is none { cells.push(cell) }
+    moved = earlier_land[at] else continue
+    if after.find(cell.corner.x, cell.corner.y) is not none { continue }
+    if moved is :given_up {
+      cells.push(cell)
+    } else if cell.population > 0 {
+      // Gained land that's no longer listed was cleared, but its residents go with the boundaries.
+      cells.push(Cell { corner: cell.corner, population: cell.population, built_up: 0 })
+    }
   }
 
-  Grid.new(before.cell_size, cells) catch _ {
+  Grid.new(before.cell_size, cells, before.cut_cells) catch _ {
     panic("the grids line up, and each place is taken from only one of them")
   }
 }

@@ -1,7 +1,8 @@
 import random { Rng }
+import ./grid { CutCells }
 import ./maps { random_map }
 import ./model
-import ./sketches { sketch_cells, strip, survey }
+import ./sketches { band, sketch_cells, strip, survey, survey_by_area }
 import ./townships {
   Township, random_plots, random_rules, random_township, random_township_with_margin,
 }
@@ -120,6 +121,39 @@ test "a link that needs the residents of a gained gap comes with the boundaries"
   expect summary(inside, outside) == ["a 0 0 ", "b 0 -10 boundaries", "c 0 0 boundaries"]
 }
 
+// Village a has the first cell, and the second as far as `east`.
+fn reaching(east: Int, row: Str) -> Survey { survey_by_area([row], [band("a", 0, east)]) }
+
+test "by area, a shift of up to a tenth of a cell leaves a change of residents as growth" {
+  expect summary(reaching(150, ".."), reaching(each(140, 150, 160), ".C")) == ["a 90 0 "]
+  expect summary(reaching(150, ".."), reaching(each(139, 161), ".C")) == ["a 0 90 "]
+}
+
+test "by area, a share that begins or ends is gained or given up, however small" {
+  expect summary(reaching(100, ".-"), reaching(101, "..")) == ["a 0 10 "]
+  expect summary(reaching(101, ".."), reaching(100, ".-")) == ["a 0 -10 "]
+}
+
+test "by area, the residents of such a cell go with the boundaries if only one year lists it" {
+  (narrow, wide) = (130, 180)
+  (first, second) = each((narrow, wide), (wide, narrow))
+  expect summary(reaching(first, each(". ", ".-")), reaching(second, "..")) == ["a 0 10 "]
+  expect summary(reaching(first, ".."), reaching(second, each(". ", ".-"))) == ["a 0 -10 "]
+}
+
+test "by area, growth is split by the earlier boundaries" {
+  earlier = survey_by_area(["."], [band("a", 0, 70), band("b", 70, 100)])
+  later = survey_by_area(["C"], [band("a", 0, 30), band("b", 30, 100)])
+  expect summary(earlier, later) == ["a 63 -40 ", "b 27 40 "]
+}
+
+test "years whose cut_cells differ can't be compared" {
+  years = [survey(["."], [strip("a", 0, 1)]), reaching(100, ".")]
+  first = each(0, 1)
+  expect compared(years[first], years[1 - first]) fails Incomparable.different_cells
+  expect "{Incomparable.different_cells}".contains("cut_cells")
+}
+
 test "a renamed village goes by its later name" {
   later = survey([], [Village { ..strip("a", 0, 1), name: "New" }])
   expect compared(survey([], [strip("a", 0, 1)]), later).map(history => history.name) == ["New"]
@@ -141,7 +175,7 @@ test "growth on land that two villages used to claim can't be attributed" {
 
 test "when one input changes, nothing else is blamed" (seed: u64, changed: Cause) {
   var rng = random.new(seed)
-  earlier = random_township(edit rng)
+  earlier = random_township(edit rng, each(CutCells.all))
   var later = copy earlier
   match changed {
     :growth => later.plots = random_plots(edit rng)
@@ -199,9 +233,15 @@ test "calling part of a wide river a railway bridges it, and that is a change in
 
 test "growth is what would have happened on the earlier boundaries" (seed: u64) {
   var rng = random.new(seed)
-  earlier = random_township(edit rng)
+  earlier = random_township(edit rng, each(CutCells.all))
   other = random_township(edit rng)
-  later = Township { ..other, cell_size: earlier.cell_size, origin: earlier.origin }
+  later = Township {
+    ..other,
+    cell_size: earlier.cell_size,
+    cut_cells: earlier.cut_cells,
+    origin: earlier.origin,
+  }
+
   only_grown = census.classify(Township { ..earlier, plots: later.plots }.survey(edit rng))
   histories = compared(earlier.survey(edit rng), later.survey(edit rng))
   for village, history in histories {
@@ -226,7 +266,7 @@ fn surveyed(land: Township, is_clipped: Bool) -> Township {
 
 test "no merger, split or transfer of land is growth by itself" (seed: u64, is_clipped: Bool) {
   var rng = random.new(seed)
-  land = random_township(edit rng)
+  land = random_township(edit rng, each(CutCells.all))
   earlier = surveyed(land.redrawn(edit rng), is_clipped)
   later = surveyed(land.redrawn(edit rng), is_clipped)
   for history in compared_townships(earlier, later, edit rng) {
@@ -236,20 +276,24 @@ test "no merger, split or transfer of land is growth by itself" (seed: u64, is_c
 
 test "no growth, inside the township or outside it, is blamed on boundaries" (seed: u64) {
   var rng = random.new(seed)
-  earlier = random_township_with_margin(edit rng)
+  earlier = random_township_with_margin(edit rng, each(CutCells.all))
   later = surveyed(earlier.rebuilt(edit rng), rng.chance(0.5))
   for history in compared_townships(earlier, later, edit rng) {
     expect history.before(:boundaries) == history.after(:boundaries)
   }
 }
 
-// Both grids list all the land, and nobody moves on land that is given up, so nothing is unknown.
+// Both grids list all the land, and nobody moves on the township's land that is given up or partly
+// gained, so nothing is unknown.
 test "whatever is redrawn in the same year, growth is what it would have been alone" (seed: u64) {
   var rng = random.new(seed)
-  earlier = random_township_with_margin(edit rng).fully_listed()
+  earlier = random_township_with_margin(edit rng, each(CutCells.all)).fully_listed()
   var land = earlier.rebuilt(edit rng).redrawn(edit rng).fully_listed()
   for at, plot in earlier.plots {
-    if not land.covers(plot.column, plot.row) { land.plots[at].people = plot.people }
+    is_outside = land.share(plot.column, plot.row) == 0
+    is_moved = earlier.gains_from(land, plot.column, plot.row)
+      or (land.gains_from(earlier, plot.column, plot.row) and earlier.owner(plot) is not none)
+    if is_outside or is_moved { land.plots[at].people = plot.people }
   }
 
   alone = model.outcomes(Township { ..earlier, plots: land.plots }.without_outsiders())
@@ -265,7 +309,7 @@ fn standing_in(outcomes: Map<Text, model.Outcome>, id: Str) -> Standing? {
 
 test "when everything changes at once, each stage matches the model" (seed: u64) {
   var rng = random.new(seed)
-  earlier = surveyed(random_township_with_margin(edit rng), rng.chance(0.3))
+  earlier = surveyed(random_township_with_margin(edit rng, each(CutCells.all)), rng.chance(0.3))
   later = surveyed(earlier.a_year_later(edit rng), rng.chance(0.3))
   expected = model.stages(earlier, later).map(model.outcomes)
   histories = compared_townships(earlier, later, edit rng)
@@ -279,7 +323,7 @@ test "when everything changes at once, each stage matches the model" (seed: u64)
 // A wrong cell seldom moves a label, so this looks at the cells themselves.
 test "growth is measured on the cells that the model gives" (seed: u64) {
   var rng = random.new(seed)
-  earlier = surveyed(random_township_with_margin(edit rng), rng.chance(0.3))
+  earlier = surveyed(random_township_with_margin(edit rng, each(CutCells.all)), rng.chance(0.3))
   later = surveyed(earlier.a_year_later(edit rng), rng.chance(0.3))
   grown =
     grown_grid(census.classify(earlier.survey(edit rng)), census.classify(later.survey(edit rng)))

@@ -146,6 +146,16 @@ pub fn Grid.find(self, x: Int, y: Int) -> Size? {
 
 pub fn Grid.population(self) -> Int { @cells.sum(cell => Int(cell.population)) }
 
+// Says why the two grids can't be compared, or returns none if they can.
+internal fn Grid.mismatch(self, later: Grid) -> Text? {
+  if @cut_cells != later.cut_cells {
+    return "cut_cells is \"{@cut_cells.name}\" in the earlier year, but \"{later.cut_cells.name}\" "
+      + "in the later one"
+  }
+
+  if @lines_up_with(later) { none } else { "the two grids' cells differ in size, or don't line up" }
+}
+
 // Whether the two grids divide the land into the same cells.
 pub fn Grid.lines_up_with(self, other: Grid) -> Bool {
   if @cell_size != other.cell_size { return false }

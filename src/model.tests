@@ -159,10 +159,14 @@ pub fn stages(earlier: Township, later: Township) -> List<Township> {
 
 fn grown_plot(earlier: Township, later: Township, column: Int, row: Int) -> Plot? {
   (before, after) = (earlier.plot_at(column, row), later.plot_at(column, row))
-  if earlier.covers(column, row) == later.covers(column, row) { return after }
-  while_outside = if earlier.covers(column, row) { after } else { before }
+  is_given_up = earlier.gains_from(later, column, row)
+  if not is_given_up and not later.gains_from(earlier, column, row) { return after }
+  while_outside = if is_given_up { after } else { before }
   if while_outside is none { return before }
-  Plot { ..try after, people: before?.people else 0 }
+
+  residents = before?.people else 0
+  if after is none and residents == 0 { return none }
+  Plot { ..after else Plot { column, row, people: 0, built_up: 0, gap: "" }, people: residents }
 }
 
 test "counts, labels, reasons and chains match the model" (seed: u64, has_margin: Bool) {

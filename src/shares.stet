@@ -52,6 +52,17 @@ pub fn measure(boundaries: [List<Polygon>], grid: Grid, max_overlap: Squares) ->
   shares
 }
 
+// Returns how many of each cell's squares are in any of the villages.
+pub fn measure_together(boundaries: [List<Polygon>], grid: Grid) -> List<Squares> {
+  claim result.size == grid.cells.size
+
+  held = measure([boundaries.flat_map(boundary => boundary)], grid, 0) catch _ {
+    panic("a single village overlaps no other")
+  }
+
+  held.map(shares => shares.first()?.squares else 0)
+}
+
 // Returns the pieces that reach each row, in the order of their villages.
 fn pieces_by_row(
   boundaries: [List<Polygon>],

@@ -143,8 +143,18 @@ pub fn Township.owner(self, plot: Plot) -> Text? {
   held.first_where(share => held.all(other => other.1 <= share.1)).map(share => share.0)
 }
 
-pub fn Township.covers(self, column: Int, row: Int) -> Bool {
-  owner_at(@parcels, column, row) is not none
+// Returns how many of the cell's 10,000 squares count as the township's.
+pub fn Township.share(self, column: Int, row: Int) -> Int {
+  if @cut_cells is :area {
+    return squares_at(@parcels, column, row).sum(share => share.1)
+  }
+
+  if owner_at(@parcels, column, row) is none { 0 } else { 10_000 }
+}
+
+pub fn Township.gains_from(self, other: Township, column: Int, row: Int) -> Bool {
+  (own, others) = (@share(column, row), other.share(column, row))
+  (others == 0 and own > 0) or own - others > 1000
 }
 
 pub fn Township.plot_at(self, column: Int, row: Int) -> Plot? {
