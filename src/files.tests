@@ -3,8 +3,10 @@ import random { Rng }
 import ./census { Census, Survey }
 import ./changes { Cause }
 import ./explanation
+import ./grid { CutCells }
 import ./input { Texts }
 import ./labels { Label }
+import ./maps { along_cell_edges }
 import ./model { Outcome }
 import ./polygons { Polygon }
 import ./tables
@@ -77,11 +79,16 @@ fn texts(survey: Survey, edit rng: Rng) -> Texts {
     survey.villages.all.map(village => [village.id, "{village.farm_percent}"])
   features = survey.villages.all.map(village => feature_json(village, edit rng))
   rules = thresholds_json(survey.thresholds, edit rng)
+  var settings: List<(Text, Text)> = [
+    ("cell_size", "{survey.grid.cell_size}"),
+    ("thresholds", rules),
+  ]
+  if survey.grid.cut_cells is :area or rng.chance(0.5) {
+    settings.push(("cut_cells", "\"{survey.grid.cut_cells.name}\""))
+  }
+
   Texts {
-    settings: json_object(
-      [("cell_size", "{survey.grid.cell_size}"), ("thresholds", rules)],
-      edit rng,
-    ),
+    settings: json_object(settings, edit rng),
     grid: csv_text(["x", "y", "population", "built_up_percent", "gap"], cells, edit rng),
     boundaries: json_object([("features", json_array(shuffled(features, edit rng)))], edit rng),
     farm_shares: csv_text(["id", "farm_percent"], shares, edit rng),
@@ -106,7 +113,7 @@ fn reports(earlier: Census, later: Census) -> List<Text> {
 
 test "the order of the files' rows, columns, features and keys changes no report" (seed: u64) {
   var rng = random.new(seed)
-  earlier = random_township_with_margin(edit rng)
+  earlier = random_township_with_margin(edit rng, each(CutCells.all))
   later = earlier.a_year_later(edit rng)
   first = reports(classify_files(earlier, edit rng), classify_files(later, edit rng))
   second = reports(classify_files(earlier, edit rng), classify_files(later, edit rng))
@@ -115,6 +122,27 @@ test "the order of the files' rows, columns, features and keys changes no report
   // Reading the files loses nothing either.
   expect first
     == reports(census.classify(earlier.survey(edit rng)), census.classify(later.survey(edit rng)))
+}
+
+// Returns the reports on two years in which no boundary cuts a cell.
+fn uncut_reports(seed: u64, cut_cells: CutCells) -> List<Text> {
+  var rng = random.new(seed)
+  earlier = random_township_with_margin(edit rng)
+  years = [earlier, earlier.a_year_later(edit rng)][..].map(year => {
+    uncut = Township { ..year, parcels: along_cell_edges(year.parcels) }.without_outsiders()
+    classify_files(Township { ..uncut, cut_cells }, edit rng)
+  })
+
+  reports(years[0], years[1])
+}
+
+test "if every boundary runs along cell edges, both settings give the same reports" (seed: u64) {
+  expect uncut_reports(seed, :area) == uncut_reports(seed, :midpoint).map(report => {
+    report.replace(
+      "no inhabited cell has its midpoint in the village",
+      "it gets no residents from any cell",
+    )
+  })
 }
 
 // No cell here has a comma or a quote of its own.
@@ -126,7 +154,7 @@ fn class_residents(outcomes: Map<Text, Outcome>, label: Label) -> Int {
 
 test "a year's tables match the model" (seed: u64) {
   var rng = random.new(seed)
-  township = random_township_with_margin(edit rng)
+  township = random_township_with_margin(edit rng, each(CutCells.all))
   classified = classify_files(township, edit rng)
   outcomes = model.outcomes(township)
   expect rows_of(tables.village_labels(classified)) == outcomes.map((id, outcome) => {
@@ -158,7 +186,7 @@ fn change_row(id: Str, stages: [Map<Text, Outcome>]) -> Text {
 
 test "a comparison's tables match the model" (seed: u64) {
   var rng = random.new(seed)
-  earlier = random_township_with_margin(edit rng)
+  earlier = random_township_with_margin(edit rng, each(CutCells.all))
   later = earlier.a_year_later(edit rng)
   histories = changes.compare(classify_files(earlier, edit rng), classify_files(later, edit rng))
   stages = model.stages(earlier, later).map(model.outcomes)

@@ -3,7 +3,7 @@ import csv
 import json { Json }
 import ./census { Survey }
 import ./geojson { Feature }
-import ./grid { Cell, CellSize, Grid }
+import ./grid { Cell, CellSize, CutCells, Grid }
 import ./thresholds { Thresholds }
 import ./units { Meters, Percent, Position }
 import ./villages { Village, Villages }
@@ -18,7 +18,7 @@ pub table File | file_name: Str {
 pub data Texts { settings: Text, grid: Text, boundaries: Text, farm_shares: Text }
 pub data InputError { file: File, message: Text }
 
-data Settings { cell_size: CellSize, thresholds: Thresholds }
+data Settings { cell_size: CellSize, cut_cells: CutCells = :midpoint, thresholds: Thresholds }
 data GridRow { x: Meters, y: Meters, population: u32, built_up_percent: Percent, gap: Text? }
 data FarmRow { id: Text, farm_percent: Percent }
 
@@ -42,7 +42,7 @@ pub fn parse(texts: Texts) -> Survey {
   features = in_file(:boundaries, () => geojson.parse(texts.boundaries))
   farm_rows = in_file(:farm_shares, () => csv.decode<FarmRow>(texts.farm_shares, ',', trimmed))
   Survey {
-    grid: build_grid(settings.cell_size, cells),
+    grid: build_grid(settings.cell_size, cells, settings.cut_cells),
     villages: join(features, farm_rows),
     thresholds: settings.thresholds,
   }
@@ -65,14 +65,14 @@ fn GridRow.cell(self, thresholds: Thresholds) -> Cell {
 }
 
 // With too small a size, no cells would touch, and every village would be cut off without a word.
-fn build_grid(cell_size: CellSize, take cells: List<Cell>) -> Grid {
+fn build_grid(cell_size: CellSize, take cells: List<Cell>, cut_cells: CutCells) -> Grid {
   if grid.largest_fit(cells) is some(largest) and largest > cell_size {
     message = "cell_size is {cell_size}, but the grid's cells all line up at {largest}. "
       + "If {cell_size} is right, list an empty cell beside another"
     fail InputError { file: :settings, message }
   }
 
-  Grid.new(cell_size, cells) catch e { fail InputError { file: :grid, message: "{e}" } }
+  Grid.new(cell_size, cells, cut_cells) catch e { fail InputError { file: :grid, message: "{e}" } }
 }
 
 // Each village must have exactly one boundary and one farm share.

@@ -89,6 +89,32 @@ test "a mistake in the settings is refused" {
     == `settings.json: "cell_size": must be 1 to 1000000000`
 }
 
+test "cut_cells is midpoint or area, and midpoint if it's left out" {
+  var texts = sample.texts()
+  expect parse(texts).grid.cut_cells == :midpoint
+  chosen = each(CutCells.all)
+  texts.settings =
+    texts.settings.replace(`"cell_size"`, "\"cut_cells\": \"{chosen.name}\", \"cell_size\"")
+  expect parse(texts).grid.cut_cells == chosen
+}
+
+test "any other cut_cells is refused" {
+  value = each(
+    `"Area"`,
+    `""`,
+    `"center"`,
+    "null",
+    "1",
+    "true",
+    `["area"]`,
+    `{"area": []}`,
+    `{"area": null}`,
+    `{"area": {}}`,
+  )
+  expect complaint(:settings, `"cell_size"`, "\"cut_cells\": {value}, \"cell_size\"")
+    .starts_with(`settings.json: "cut_cells`)
+}
+
 test "each village needs exactly one boundary and one farm share" {
   expect complaint(:farm_shares, "102,", "101,") == "farm_shares.csv: village 101 is listed twice"
   expect complaint(:farm_shares, "102,", "109,") == "farm_shares.csv: village 102 is missing"

@@ -1,5 +1,6 @@
 // These tests run the real main on a simulated machine.
 import server/scenarios { CommandResult, run_command, start_command, write_file }
+import ./cut_years { across, drawn }
 import ./riverside
 import ./sample
 
@@ -248,5 +249,90 @@ test "compare refuses a renamed gap, until the earlier settings name it too" wit
       1,Town,urban,urban,,2000,0,0,2000
       2,Eastbank,urban,urban,,150,0,0,150
       """)
+  })
+}
+
+test "by area, a village that is smaller than a cell gets its part" with scenarios {
+  scenarios.run(main, autostart: false, () => {
+    expect run_on(cut_years.with_mill_yard(), "classify year") == prints("""
+      id,name,label,reason,residents,connected,farm_percent
+      1,Market Town,urban,connected,1140,1140,5
+      2,Eastbank,fringe,partly_connected,135,60,20
+      3,Mill Yard,rural,not_connected,5,0,20
+      4,Reed Marsh,rural,no_residents,0,0,60
+      """)
+  })
+}
+
+test "by area, an overlap of more than a tenth of a cell is refused" with scenarios {
+  scenarios.run(main, autostart: false, () => {
+    expect run_on(cut_years.with_wide_overlap(), "totals year")
+      == complains(1, "year: villages 1 and 2 both cover the cell at (700, 0)")
+  })
+}
+
+test "by area, a chain goes by the largest shares, and ends in the village" with scenarios {
+  scenarios.run(main, autostart: false, () => {
+    rows: List<Text> = ["0,0,1000,90,", "100,0,200,80,", "200,0,100,60,", "300,0,50,10,"]
+    year = cut_years.year("area", rows, [
+      drawn(1, "Market Town", 5, across(0, 130)),
+      drawn(2, "Eastbank", 20, across(130, 270)),
+      drawn(3, "Willow Ford", 25, across(270, 400)),
+    ])
+    expect run_on(year, "explain year 3") == prints("""
+      Willow Ford (3) is fringe: enough residents are connected to be fringe, but not urban.
+
+                  has         urban   urban by itself  fringe
+      residents   80                  >= 5000
+      connected   30 (37.5%)  >= 60%                   >= 20%
+      farm share  25%         <= 30%  <= 10%
+
+      Center: 1000 residents around (0, 0), in Market Town (1)
+      Chain: Market Town (1) > Eastbank (2) > Willow Ford (3)
+        (0, 0)    Market Town (1)  in the center
+        (100, 0)  Eastbank (2)
+        (200, 0)  Willow Ford (3)
+      """)
+  })
+}
+
+test "by area, compare tells growth from shares that moved and land that was gained"
+    with scenarios {
+  scenarios.run(main, autostart: false, () => {
+    before: List<Text> = [
+      "0,0,1000,90,", "100,0,200,80,", "200,0,50,10,", "300,0,30,10,", "0,100,20,10,",
+    ]
+    town = "[[0, 0], [170, 0], [170, 100], [100, 100], [100, 140], [0, 140], [0, 0]]"
+    write_year("earlier", cut_years.year("area", before, [
+      drawn(1, "Market Town", 5, town),
+      drawn(2, "Eastbank", 20, across(170, 330)),
+    ]))
+
+    after: List<Text> = [
+      "0,0,1000,90,", "100,0,280,80,", "200,0,50,10,", "300,0,80,10,", "0,100,26,10,",
+      "100,100,150,10,",
+    ]
+    write_year("later", cut_years.year("area", after, [
+      drawn(1, "Market Town", 5, "[[0, 0], [130, 0], [130, 150], [0, 150], [0, 0]]"),
+      drawn(2, "Eastbank", 20, across(130, 380)),
+    ]))
+
+    expect run_command("compare earlier later") == prints("""
+      id,name,earlier_label,later_label,causes,earlier_residents,by_growth,by_boundaries,later_residents
+      1,Market Town,urban,urban,,1160,62,38,1260
+      2,Eastbank,fringe,urban,boundaries: fringe > urban,140,24,162,326
+      """)
+  })
+}
+
+test "compare refuses years whose cut_cells differ" with scenarios {
+  scenarios.run(main, autostart: false, () => {
+    write_year("earlier", cut_years.with_diagonal(none))
+    write_year("later", cut_years.with_diagonal("area"))
+    expect run_command("compare earlier later")
+      == complains(1, `cut_cells is "midpoint" in the earlier year, but "area" in the later one`)
+
+    write_year("later", cut_years.with_diagonal("midpoint"))
+    expect run_command("compare earlier later").exit_code == 0
   })
 }

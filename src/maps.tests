@@ -60,6 +60,17 @@ fn lattice_line(edit rng: Rng, index: Int, is_square: Bool) -> Int {
   middle + if is_square { 2 } else { rng.between(-2, 2) }
 }
 
+// Redraws a map so that each cell is wholly in the village that holds its midpoint.
+pub fn along_cell_edges(parcels: [Parcel]) -> List<Parcel> {
+  List.filled_by(side * side, at => (at % side, at / side)).flat_map(((column, row)) => {
+    [a, b, c, d] = arrays.map([(0, 0), (4, 0), (4, 4), (0, 4)], ((x, y)) => {
+      Spot { x: column * 4 + x, y: row * 4 + y }
+    })
+
+    [[a, b, c], [a, c, d]].map(corners => Parcel { corners, owner: owner_at(parcels, column, row) })
+  })
+}
+
 // Returns the id of the village that holds the cell's midpoint.
 pub fn owner_at(parcels: [Parcel], column: Int, row: Int) -> Text? {
   midpoint = Spot { x: column * 4 + 2, y: row * 4 + 2 }
