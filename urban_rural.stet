@@ -5,6 +5,7 @@ pub module
 import ./src/census
 import ./src/centers
 import ./src/changes
+import ./src/cuts as cut_list
 import ./src/division
 import ./src/explanation
 import ./src/grid
@@ -40,6 +41,7 @@ pub type SixPlaces = units.SixPlaces
 // One year's answers.
 pub type Census = census.Census
 pub type Part = division.Part
+pub type Cut = cut_list.Cut
 pub type Label = labels.Label
 pub type Reason = labels.Reason
 pub type Headcount = labels.Headcount
@@ -78,6 +80,9 @@ pub fn explain(classified: Census, village: Size) -> Text {
 
   explanation.explain(classified, village)
 }
+
+// Lists each village's share and residents in the inhabited cells that boundaries cut.
+pub fn cuts(classified: Census) -> List<Cut> { cut_list.list(classified) }
 
 // Returns a history for each village of either year, in the order of their ids.
 pub fn compare(earlier: Census, later: Census) -> List<History> fails Incomparable {

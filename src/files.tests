@@ -6,7 +6,7 @@ import ./explanation
 import ./grid { CutCells }
 import ./input { Texts }
 import ./labels { Label }
-import ./maps { along_cell_edges }
+import ./maps { along_cell_edges, squares_at }
 import ./model { Outcome }
 import ./polygons { Polygon }
 import ./tables
@@ -104,7 +104,7 @@ fn reports(earlier: Census, later: Census) -> List<Text> {
   histories = changes.compare(earlier, later)
   var all: List<Text> = [tables.village_changes(histories), tables.class_changes(histories)]
   for year in [earlier, later] {
-    all.extend([tables.village_labels(year), tables.class_totals(year)])
+    all.extend([tables.village_labels(year), tables.class_totals(year), tables.cut_cells(year)])
     for village in 0..year.villages.all.size { all.push(explanation.explain(year, village)) }
   }
 
@@ -170,6 +170,26 @@ test "a year's tables match the model" (seed: u64) {
 
   expect rows_of(tables.class_totals(classified))
     == classes + ["all,{outcomes.size},{model.people(township.plots)}"]
+}
+
+test "the table of cuts matches the model" (seed: u64) {
+  var rng = random.new(seed), expected = List<Text>()
+  township = random_township_with_margin(edit rng, each(CutCells.all))
+  for plot in township.plots.filter(plot => plot.people > 0) {
+    held = Map.of_pairs(squares_at(township.parcels, plot.column, plot.row))
+    if held.values() == [10_000] { continue }
+    corner = township.corner(plot)
+    parts = model.parts(township, plot)
+    for id in township.farms.keys().filter(id => held.has(id) or parts.has(id)) {
+      percent = F64(held.get(id) else 0) / 100.0
+      residents = parts.get(id) else 0
+      expected.push(
+        "{corner.x},{corner.y},{plot.people},{id},{id.upper_ascii()},{percent},{residents}"
+      )
+    }
+  }
+
+  expect rows_of(tables.cut_cells(classify_files(township, edit rng))) == expected
 }
 
 fn change_row(id: Str, stages: [Map<Text, Outcome>]) -> Text {

@@ -14,6 +14,7 @@ type Command =
   | classify(year: cli.File)  // list each village's label and reason
   | totals(year: cli.File)  // add up the villages and residents in each class
   | explain(year: cli.File, id: Text)  // show why one village has its label, and its chain
+  | cuts(year: cli.File)  // list how the cells that boundaries cut are split
   | compare(earlier: cli.File, later: cli.File, Compare)  // list the changes and their causes
 
 data Compare {
@@ -64,6 +65,7 @@ fn run(command: Command) {
     :classify(year) => tables.village_labels(classify_year(year))
     :totals(year) => tables.class_totals(classify_year(year))
     :explain(year, id) => explain(classify_year(year), id)
+    :cuts(year) => tables.cut_cells(classify_year(year))
     :compare(earlier, later, options) =>
       compare(classify_year(earlier), classify_year(later), options)
   }

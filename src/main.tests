@@ -336,3 +336,91 @@ test "compare refuses years whose cut_cells differ" with scenarios {
     expect run_command("compare earlier later").exit_code == 0
   })
 }
+
+test "cuts lists each share, unless one village has the whole cell alone" with scenarios {
+  scenarios.run(main, autostart: false, () => {
+    expect run_on(cut_years.with_mill_yard(), "cuts year") == prints("""
+      x,y,population,id,name,area_percent,residents
+      0,0,1000,1,Market Town,100,1000
+      0,0,1000,4,Reed Marsh,0.04,0
+      100,0,200,1,Market Town,70,140
+      100,0,200,2,Eastbank,30,60
+      200,0,50,2,Eastbank,90,45
+      200,0,50,3,Mill Yard,10,5
+      300,0,30,2,Eastbank,30,30
+      """)
+  })
+}
+
+test "by midpoint, cuts shows the shares, and all the residents in one village" with scenarios {
+  scenarios.run(main, autostart: false, () => {
+    expect run_on(cut_years.with_diagonal(none), "cuts year") == prints("""
+      x,y,population,id,name,area_percent,residents
+      100,0,200,1,Market Town,49.5,0
+      100,0,200,2,Eastbank,50.5,200
+      """)
+  })
+}
+
+test "cuts goes by rows and then by ids as text, and leaves out empty cells" with scenarios {
+  scenarios.run(main, autostart: false, () => {
+    elm = "[[45, 0], [100, 0], [100, 100], [96, 100], [96, 200], [48, 200], [48, 100], [45, 100], "
+      + "[45, 0]]"
+    year = cut_years.year(
+      "area",
+      ["0,100,10,10,", "100,100,0,0,", "0,0,7,10,"],
+      [
+        drawn(9, "Elm", 40, elm),
+        drawn(
+          10,
+          "Ash",
+          40,
+          "[[0, 0], [55, 0], [55, 100], [46, 100], [46, 200], [0, 200], [0, 0]]",
+        ),
+        drawn(11, "Oak", 40, "[[96, 100], [150, 100], [150, 200], [96, 200], [96, 100]]"),
+      ],
+    )
+    expect run_on(year, "cuts year") == prints("""
+      x,y,population,id,name,area_percent,residents
+      0,0,7,10,Ash,55,4
+      0,0,7,9,Elm,55,3
+      0,100,10,10,Ash,46,5
+      0,100,10,11,Oak,4,0
+      0,100,10,9,Elm,48,5
+      """)
+  })
+}
+
+test "cuts shows a village that gets a cell by its midpoint, with no share" with scenarios {
+  scenarios.run(main, autostart: false, () => {
+    lane = across(0, 100).replace("[0,", "[49.9,").replace("[100,", "[50.1,")
+    year = cut_years.year(
+      "midpoint",
+      ["0,0,7,10,"],
+      [drawn(1, "Lane", 40, lane), drawn(2, "Elm", 40, "{across(0, 100)}, {lane}")],
+    )
+    expect run_on(year, "cuts year") == prints("""
+      x,y,population,id,name,area_percent,residents
+      0,0,7,1,Lane,0,7
+      0,0,7,2,Elm,100,0
+      """)
+  })
+}
+
+test "cuts refuses just what classify refuses" with scenarios {
+  scenarios.run(main, autostart: false, () => {
+    var year = cut_years.with_wide_overlap()
+    expect run_on(year, "cuts year")
+      == complains(1, "year: villages 1 and 2 both cover the cell at (700, 0)")
+
+    year.settings = year.settings.replace("area", "midpoint")
+    expect run_on(year, "cuts year") == prints("""
+      x,y,population,id,name,area_percent,residents
+      700,0,1000,1,Market Town,31,0
+      700,0,1000,2,Eastbank,80,1000
+      """)
+
+    expect run_on(Texts { ..cut_years.with_mill_yard(), settings: year.settings }, "cuts year")
+      == complains(1, "year: the cell at (300, 0) has residents, but is outside every village")
+  })
+}

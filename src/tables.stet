@@ -2,6 +2,7 @@
 import csv
 import ./census { Census }
 import ./changes { Cause, History, Standing }
+import ./cuts
 import ./labels { Label }
 
 fn table_with(header: [Text]) -> csv.Writer {
@@ -39,6 +40,25 @@ pub fn class_totals(census: Census) -> Text {
   }
 
   writer.write_row(["all", "{census.villages.all.size}", "{census.settlements.grid.population()}"])
+  writer.take_text()
+}
+
+// Has a row for each village with a share or residents in a cell that is cut.
+pub fn cut_cells(census: Census) -> Text {
+  var writer = table_with(["x", "y", "population", "id", "name", "area_percent", "residents"])
+  for cut in cuts.list(census) {
+    village = census.villages.all[cut.village]
+    writer.write_row([
+      "{cut.corner.x}",
+      "{cut.corner.y}",
+      "{cut.population}",
+      village.id,
+      village.name,
+      cut.area_percent.text().without_trailing_zeros(),
+      "{cut.residents}",
+    ])
+  }
+
   writer.take_text()
 }
 
