@@ -30,8 +30,8 @@ pub fn growth_is_not_redrawing(earlier: Survey, later: Survey) -> ProofOnly<Bool
   grown = reclassify(Survey { ..earlier, grid: later.grid })
   redrawn = reclassify(Survey { ..later, thresholds: earlier.thresholds })
 
-  proof same_drawing_owns_alike(
-    earlier.villages, later.villages, later.grid, grown.owners, redrawn.owners,
+  proof same_drawing_divides_alike(
+    earlier.villages, later.villages, later.grid, grown.parts, redrawn.parts,
   )
   prove every history in histories {
     standing(grown, history.id) == standing_with_earlier_work(redrawn, first, history.id)
@@ -121,14 +121,35 @@ spec fn has_growth_at(cells: [Cell], earlier: Census, later: Census, at: Int) ->
 proof fn same_drawing_covers_alike(a: [Village], b: [Village], grid: Grid) {
   require are_drawn_alike(a, b)
   claim cover_alike(a, b, grid)
+
+  prove identical(a.map(village => village.boundary), b.map(village => village.boundary))
 }
 
 proof fn same_drawing_stands_alike(earlier: Census, grown: Census, redrawn: Census, id: Str) {
   require identical(grown.villages, earlier.villages)
   require are_drawn_alike(grown.villages.all, redrawn.villages.all)
   require identical(grown.settlements, redrawn.settlements)
-  require identical(grown.owners, redrawn.owners)
+  require identical(grown.parts, redrawn.parts)
   claim standing(grown, id) == standing_with_earlier_work(redrawn, earlier, id)
+}
+
+proof fn same_drawing_divides_alike(
+  a: Villages,
+  b: Villages,
+  grid: Grid,
+  first: [Part],
+  second: [Part],
+) {
+  require are_drawn_alike(a.all, b.all)
+  require division.divide(a, grid) returns found and identical(found.parts, first)
+  require division.divide(b, grid) returns found and identical(found.parts, second)
+  claim identical(first, second)
+
+  prove identical(a.all.map(village => village.boundary), b.all.map(village => village.boundary))
+
+  if grid.cut_cells is :midpoint and a.owners(grid) returns x and b.owners(grid) returns y {
+    same_drawing_owns_alike(a, b, grid, x, y)
+  }
 }
 
 proof fn same_drawing_owns_alike(

@@ -3,7 +3,7 @@
 part attribution
 
 import ./census { Census, Survey }
-import ./division { Unclaimed }
+import ./division { Part, Unclaimed }
 import ./grid { Cell, Grid }
 import ./labels { Label }
 import ./shares { Squares }

@@ -33,9 +33,60 @@ pub spec fn add_up(parts: [Part], cells: [Cell]) -> Bool {
     and parts.sum(part => part.residents) == everyone(cells)
 }
 
+// Whether each part is a whole cell, and goes to its owner.
+spec fn go_to_owners(parts: [Part], cells: [Cell], owners: [Size?]) -> Bool {
+  every part in parts {
+    part.cell < cells.size
+      and part.residents == cells[part.cell].population
+      and owners.get(part.cell) is some(owner)
+      and owner == part.village
+  }
+}
+
+// Whether each part is in proportion to its village's share, and each share has such a part, unless
+// it's due less than one resident. `held` has each cell's shares.
+spec fn follow_shares(parts: [Part], cells: [Cell], held: [List<Share>]) -> Bool {
+  held.size == cells.size
+    and (every part in parts {
+      part.cell < cells.size and has_share(part, cells[part.cell].population, held[part.cell])
+    })
+    and every at, cell in cells { are_served(held[at], at, cell.population, parts) }
+}
+
+spec fn has_share(part: Part, population: Int, held: [Share]) -> Bool {
+  any share in held {
+    share.village == part.village and is_fair(part.residents, population, share, held)
+  }
+}
+
+spec fn are_served(held: [Share], cell: Int, population: Int, parts: [Part]) -> Bool {
+  every share in held {
+    is_fair(0, population, share, held) or any part in parts {
+      part.cell == cell
+        and part.village == share.village
+        and is_fair(part.residents, population, share, held)
+    }
+  }
+}
+
+// Whether that many residents are less than one from the share's exact proportion.
+spec fn is_fair(residents: Int, population: Int, share: Share, held: [Share]) -> Bool {
+  total = held.sum(other => other.squares)
+  (residents - 1) * total < population * share.squares < (residents + 1) * total
+}
+
 pub fn divide(township: Villages, grid: Grid) -> Division {
   claim if succeeds {
     result.owners.size == grid.cells.size and add_up(result.parts, grid.cells)
+  }
+
+  claim if succeeds and grid.cut_cells is :midpoint {
+    result.owners == township.owners(grid) and go_to_owners(result.parts, grid.cells, result.owners)
+  }
+
+  claim if succeeds and grid.cut_cells is :area {
+    township.shares(grid, shares.tolerance) returns held
+      and follow_shares(result.parts, grid.cells, held)
   }
 
   match grid.cut_cells {
@@ -45,18 +96,16 @@ pub fn divide(township: Villages, grid: Grid) -> Division {
 }
 
 fn by_midpoint(grid: Grid, take owners: List<Size?>) -> Division {
-  // A cell's owner gets all of its residents.
   claim if succeeds {
-    every part in result.parts {
-      part.cell < grid.cells.size
-        and result.owners.get(part.cell) is some(owner)
-        and owner == part.village
-        and part.residents == grid.cells[part.cell].population
-    }
+    identical(result.owners, old owners)
+      and add_up(result.parts, grid.cells)
+      and go_to_owners(result.parts, grid.cells, result.owners)
   }
 
   var parts = List<Part>()
   for at, cell in grid.cells {
+    invariant add_up(parts, grid.cells[..at]) and go_to_owners(parts, grid.cells, owners)
+
     if cell.population == 0 { continue }
     village = owners[at] else fail Unclaimed { corner: cell.corner }
     parts.push(Part { cell: at, village, residents: cell.population })
@@ -66,8 +115,18 @@ fn by_midpoint(grid: Grid, take owners: List<Size?>) -> Division {
 }
 
 fn by_area(grid: Grid, held: [List<Share>]) -> Division {
+  proved require held.size == grid.cells.size
+  claim if succeeds {
+    result.owners.size == grid.cells.size
+      and add_up(result.parts, grid.cells)
+      and follow_shares(result.parts, grid.cells, held)
+  }
+
   var parts = List<Part>()
   for at, cell in grid.cells {
+    invariant add_up(parts, grid.cells[..at])
+    invariant follow_shares(parts, grid.cells[..at], held[..at])
+
     if cell.population == 0 { continue }
     if held[at].is_empty() { fail Unclaimed { corner: cell.corner } }
     parts.append(split(at, cell.population, held[at]))
@@ -80,6 +139,10 @@ fn by_area(grid: Grid, held: [List<Share>]) -> Division {
 
 // Each part is rounded down, and those left over go to the largest fractions, ties to the first.
 fn split(cell: Size, population: u32, held: [Share]) -> List<Part> {
+  claim result.sum(part => part.residents) == population
+  claim every part in result { part.cell == cell and has_share(part, population, held) }
+  claim are_served(held, cell, population, result)
+
   amounts = People.units(population).split_by_weights(held.map(share => Int(share.squares)))
     else panic("the cell has a share")
   var parts = List<Part>()

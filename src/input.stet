@@ -28,13 +28,15 @@ FarmRow is csv.Csv
 
 const trimmed = csv.RecordOptions { trim_cells: true }
 
+pub spec fn is_at_true_size(land: Grid) -> Bool {
+  land.cells.size < 2 or every size: Int {
+    if grid.line_up_at(land.cells, size) { size <= land.cell_size }
+  }
+}
+
 pub fn parse(texts: Texts) -> Survey {
   // The cells line up at their true size, whatever it is, so `cell_size` is never below that.
-  claim if succeeds and result.grid.cells.size >= 2 {
-    every size: Int {
-      if grid.line_up_at(result.grid.cells, size) { size <= result.grid.cell_size }
-    }
-  }
+  claim if succeeds { is_at_true_size(result.grid) }
 
   settings = in_file(:settings, () => json.decode_strict<Settings>(texts.settings))
   cells = in_file(:grid, () => csv.decode<GridRow>(texts.grid, ',', trimmed))
@@ -66,6 +68,8 @@ fn GridRow.cell(self, thresholds: Thresholds) -> Cell {
 
 // With too small a size, no cells would touch, and every village would be cut off without a word.
 fn build_grid(cell_size: CellSize, take cells: List<Cell>, cut_cells: CutCells) -> Grid {
+  claim if succeeds { is_at_true_size(result) }
+
   if grid.largest_fit(cells) is some(largest) and largest > cell_size {
     message = "cell_size is {cell_size}, but the grid's cells all line up at {largest}. "
       + "If {cell_size} is right, list an empty cell beside another"
