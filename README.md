@@ -11,6 +11,7 @@ which changes came from growth and which from redrawn boundaries.
     tmp/main classify sample/2025                       # each village's label and reason, as CSV
     tmp/main totals sample/2025                         # the villages and residents in each class
     tmp/main explain sample/2025 103                    # one village's reasons and chain
+    tmp/main cuts sample/2025                           # how cut cells are split (none are here)
     tmp/main compare sample/2025 sample/2026            # each village's changes, with their causes
     tmp/main compare sample/2025 sample/2026 --totals   # each class's change, by cause
 
@@ -25,7 +26,9 @@ which changes came from growth and which from redrawn boundaries.
       (500800, 3400100)  Willow Ford (103)  across 100 m of railway
 
 The command exits with 1 if it refuses the input, 2 for a wrong command line or a file that it can't
-read, and 3 if its output was lost. A million cells take about a second to classify.
+read, and 3 if its output was lost. A million cells take about a second to classify, or two by area.
+That grows with the boundaries' length, to half a minute if 2,500 villages each run the whole way
+from south to north.
 
 ## The input
 A year is a folder of four UTF-8 files. All coordinates are meters in one map projection, and not
@@ -36,15 +39,33 @@ longitude and latitude. Every share is a percentage from 0 to 100, with up to si
 | grid.csv | `x,y,population,built_up_percent,gap`. x and y are a cell's south-west corner, in whole meters. `gap` is blank, or a kind of gap such as `river`. Empty land can be left out. |
 | boundaries.geojson | A Polygon or MultiPolygon feature for each village, with the properties `id` and `name`. |
 | farm_shares.csv | `id,farm_percent`, with a row for each village. |
-| settings.json | `cell_size` in meters, and the `thresholds` that are named below. The sample's aren't official. |
+| settings.json | `cell_size` in meters, `cut_cells` if it isn't `"midpoint"`, and the `thresholds` that are named below. The sample's aren't official. |
 
-A cell belongs to the village that holds its midpoint. Input is refused if two villages cover one
-cell, or if a cell has residents and no village. The files can't be links that lead out of their
-folder.
+The files can't be links that lead out of their folder.
 
 A grid of two or more cells is refused if they would all line up at a size above `cell_size`, which
 is when every distance between their corners is a multiple of that size. This may refuse a tiny,
 sparse grid that is right. Listing one empty cell beside another cures it.
+
+## Cells that a boundary cuts
+`cut_cells` is `"midpoint"` or `"area"`.
+
+**By midpoint,** a cell belongs to the village that holds its midpoint. Input is refused if two
+villages hold one, or if a cell has residents and no village.
+
+**By area,** a cell is 100 by 100 small squares. A village's **share** is the percentage of them whose
+midpoints it holds, and the township's is the percentage that any village holds.
+
+- All of the cell's residents go to the villages with a share, in proportion. Each part is rounded
+  down, and those left over go to the largest fractions, ties to the first id in the order of text.
+- Input is refused if more than 10% of a listed cell is in two or more villages, or if a cell has
+  residents and no village has a share.
+- A cell is still built-up, dense and linked as a whole. A village's part of a cell in a settlement is
+  connected, but a share that gets no residents gives no chain.
+- `explain` names a cell for its largest share, and a chain's last cell for the village it explains.
+
+Under either setting, `cuts` prints `x,y,population,id,name,area_percent,residents` for each village
+with a share or residents in an inhabited cell, unless one village holds that cell whole and alone.
 
 ## The rules
 A value that is exactly on a threshold meets it.
@@ -85,6 +106,11 @@ Where the township gains or gives up land, one of the two surveys knows less abo
   it connects is put down to **boundaries**.
 - A cell that is listed is believed. Leave out land that wasn't surveyed, and don't give it zeros.
 
+By area, a cell is gained if the township's share rises from nothing, or by more than 10% of the cell,
+and given up if it falls to nothing, or by more than that. It's taken to be outside in the year of its
+smaller share. In any other cell, a change of residents is **growth**, split by the earlier
+boundaries, and a change of shares is **boundaries**. Years whose `cut_cells` differ are refused.
+
 Land that is outside the township in both years, and is listed in only one, counts as **growth** even
 if nothing was built or cleared. So list the same such land in both.
 
@@ -93,9 +119,14 @@ it to the earlier settings, with 0 if it wasn't permitted then. If it was only r
 width that its old name had, or the renaming will count as growth. Renaming only part of a gap can
 count as growth too, since each kind is bridged within its own width.
 
-NOTES.md has the finer rules and the open question.
+NOTES.md has the finer rules.
 
 ## Limits
+- By midpoint, a village that is smaller than a cell may get nobody, and is then rural.
+- By area, residents are assumed to be evenly spread over a cell. A cell on the township's edge must
+  count only the township's residents, since all of them are shared out.
+- By area, overlaps and shifts of the township's edge within 10% of a cell pass unnoticed. So if such a
+  shift takes in houses, their residents count as **growth**.
 - A center is found by its density and residents. A seat of government isn't one for that alone.
 - Connection alone doesn't make a farming village urban, and a standalone one has no chain to show
   unless some of its residents are connected.
@@ -113,6 +144,10 @@ Add it to a project with `stet add DIR census/urban_rural`, where DIR is this fo
 urban_rural.stet lists all that it offers, and none of it touches files. Get a `Survey` from `parse`,
 which takes the four files' text, or build one as below. Only `parse` refuses a `cell_size` that looks
 too small. Pass the survey to `classify`, and pass two results to `compare`.
+
+The setting belongs to the grid, as in `Grid.new(100, cells, :area)`. `cuts` takes a result and
+returns the rows of that command, and the result's `parts` has every cell's split. `compare` fails
+with `different_cells` if the years' `cut_cells` differ.
 
 ```stet
 import census/urban_rural {
@@ -161,10 +196,14 @@ its lists of cells and villages, and they end at the values that it returns.
   that is never below its true size. That the refusal names the right size is only tested.
 
 **Counts**
-- Every resident of the grid is counted in exactly one village, which is the only one that was found
-  to cover their cell. Finding the cells inside a boundary is only tested.
+- Every resident of the grid is counted in exactly one village: a cell's parts add up to its
+  population, and a village's residents are the sum of its parts.
+- By midpoint, that village is the only one that was found to cover their cell. Finding the cells
+  inside a boundary is only tested.
+- By area, each part is less than one resident from its exact proportion of the shares that were
+  measured. Measuring them, the limit on overlaps, and who gets those left over are only tested.
 - No village has an empty boundary. Telling an empty one from a thin one is only tested.
-- A village's connected count is just the residents of its cells inside a settlement, so it's never
+- A village's connected count is just its parts of the cells inside a settlement, so it's never
   more than its residents.
 - Each class's total is the number and the residents of the villages with that label. The three add
   up to the whole population, and to the number of villages.
@@ -187,6 +226,8 @@ its lists of cells and villages, and they end at the values that it returns.
 
 **Two years**
 - Each village of either year is reported, starting and ending with its own years' labels and counts.
+- Both years have the same `cut_cells`, and all that follows holds for either. By area, it takes the
+  township's share of each cell as it was measured.
 - The earlier settings name each kind of gap that the later grid uses and the later settings name.
   Which kind a refusal names is only tested.
 - If the grid is the same, no change is put down to growth, however the villages are redrawn. That
@@ -198,11 +239,13 @@ its lists of cells and villages, and they end at the values that it returns.
   list, even one that was gained or given up. Such a cell keeps its earlier residents.
 
 ## What's only tested
-Random townships are compared with a plain model. They vary in cell size, position and every
-threshold, and their villages have slanted edges, holes and separate parts.
+Random townships are compared with a plain model. They vary in cell size, position, `cut_cells` and
+every threshold, and their villages have slanted edges, holes and separate parts.
 
 - That valid input is accepted, that each cell's village and every center are found, that chains are
   the shortest, and that labels and reasons follow the table.
+- The shares and overlaps, which are compared with a visit to every square, and the rows of `cuts`.
+- That both settings give the same tables if every boundary runs along cell edges.
 - Years in which land is gained or given up while the grid changes too, or is listed in only one of
   them. So are the steps for work and thresholds, and the list of causes that's made from the steps.
 - That the order of the files' rows, columns, features and keys, of a boundary's points, or of the

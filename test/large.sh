@@ -46,3 +46,20 @@ test "$(wc -l < out)" -gt 490000
 
 "$PROGRAM" compare earlier later > out
 grep -qx '0,V,urban,urban,,2798,0,40,2838' out
+
+# The earlier boundaries run along cell edges, so sharing by area changes nothing there. The later
+# ones now cut 49,000 cells, and each side of one gets one of its two residents.
+"$PROGRAM" classify earlier > by_midpoint
+make_year cut 30
+for year in earlier cut; do
+  sed 's/"cell_size"/"cut_cells": "area", &/' later/settings.json > "$year/settings.json"
+done
+
+"$PROGRAM" classify earlier | cmp - by_midpoint
+
+"$PROGRAM" cuts cut > out
+test "$(wc -l < out)" = 98001
+grep -qx '2000,0,2,0,V,30,1' out
+
+"$PROGRAM" compare earlier cut > out
+grep -qx '0,V,urban,urban,,2798,0,20,2818' out

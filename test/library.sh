@@ -1,6 +1,6 @@
 #!/bin/sh
 # Adds this project to a new one, as a user of the library would. From there it labels the sample,
-# and runs the example in README.md.
+# and runs the example in README.md, as it is and by area.
 set -eu
 
 project=$(cd "$(dirname "$0")/.." && pwd)
@@ -47,3 +47,29 @@ grep -qx '105: boundaries' out
 awk '/^```/ { is_code = $0 == "```stet"; next } is_code' "$project/README.md" > src/main.stet
 stet run src/main.stet > out
 printf 'Elm is urban\n  0 links from a center\n' | diff - out
+
+# Elm gives up half of its second cell, and still gets everyone there by area.
+sed -e 's/Grid.new(100, cells)/Grid.new(100, cells, :area)/' -e 's/(200,/(150,/g' -e '$d' \
+  src/main.stet > example
+cat example - > src/main.stet <<'END'
+  for cut in urban_rural.cuts(classified) {
+    Console.print("{cut.corner} {cut.area_percent == 50} {cut.residents}")
+  }
+}
+
+// A caller from before cut_cells may list every field of a survey, and every case of a failure.
+pub fn cell_count(survey: Survey) -> Int {
+  Survey { grid, villages: _, thresholds: _ } = survey
+  grid.cells.size
+}
+
+pub fn is_overlap(failure: urban_rural.Incomparable) -> Bool {
+  match failure {
+    :earlier_overlap(:overlap(_, _, _)) => true
+    :earlier_overlap(:repeated(_) | :empty_boundary(_)) | :different_cells | :new_gap(_) => false
+  }
+}
+END
+
+stet run src/main.stet > out
+grep -qx '(100, 0) true 40' out
