@@ -121,8 +121,6 @@ spec fn has_growth_at(cells: [Cell], earlier: Census, later: Census, at: Int) ->
 proof fn same_drawing_covers_alike(a: [Village], b: [Village], grid: Grid) {
   require are_drawn_alike(a, b)
   claim cover_alike(a, b, grid)
-
-  prove identical(a.map(village => village.boundary), b.map(village => village.boundary))
 }
 
 proof fn same_drawing_stands_alike(earlier: Census, grown: Census, redrawn: Census, id: Str) {
@@ -144,8 +142,6 @@ proof fn same_drawing_divides_alike(
   require division.divide(a, grid) returns found and identical(found.parts, first)
   require division.divide(b, grid) returns found and identical(found.parts, second)
   claim identical(first, second)
-
-  prove identical(a.all.map(village => village.boundary), b.all.map(village => village.boundary))
 
   if grid.cut_cells is :midpoint and a.owners(grid) returns x and b.owners(grid) returns y {
     same_drawing_owns_alike(a, b, grid, x, y)

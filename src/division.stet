@@ -104,8 +104,6 @@ fn by_midpoint(grid: Grid, take owners: List<Size?>) -> Division {
 
   var parts = List<Part>()
   for at, cell in grid.cells {
-    invariant add_up(parts, grid.cells[..at]) and go_to_owners(parts, grid.cells, owners)
-
     if cell.population == 0 { continue }
     village = owners[at] else fail Unclaimed { corner: cell.corner }
     parts.push(Part { cell: at, village, residents: cell.population })
