@@ -1,6 +1,5 @@
 // Random village boundaries. The land is cut into triangles, and each village gets some of them, so
 // a model can find a cell's village without reading the outlines that the library is given.
-import arrays
 import random { Rng }
 
 // The land is this many cells wide and high.
@@ -63,10 +62,9 @@ fn lattice_line(edit rng: Rng, index: Int, is_square: Bool) -> Int {
 // Redraws a map so that each cell is wholly in the village that holds its midpoint.
 pub fn along_cell_edges(parcels: [Parcel]) -> List<Parcel> {
   List.filled_by(side * side, at => (at % side, at / side)).flat_map(((column, row)) => {
-    [a, b, c, d] = arrays.map([(0, 0), (4, 0), (4, 4), (0, 4)], ((x, y)) => {
-      Spot { x: column * 4 + x, y: row * 4 + y }
-    })
-
+    (x, y) = (column * 4, row * 4)
+    (a, b) = (Spot { x, y }, Spot { x: x + 4, y })
+    (d, c) = (Spot { x, y: y + 4 }, Spot { x: x + 4, y: y + 4 })
     [[a, b, c], [a, c, d]].map(corners => Parcel { corners, owner: owner_at(parcels, column, row) })
   })
 }
@@ -86,9 +84,10 @@ pub fn squares_at(parcels: [Parcel], column: Int, row: Int) -> List<(Text, Int)>
     id = parcel.owner else continue
 
     // Here the unit is half of a square, and the cell begins at 0.
-    corners = arrays.map(parcel.corners, spot => {
-      Spot { x: (spot.x - column * 4) * 50, y: (spot.y - row * 4) * 50 }
-    })
+    var corners = parcel.corners
+    for edit spot in corners {
+      spot = Spot { x: (spot.x - column * 4) * 50, y: (spot.y - row * 4) * 50 }
+    }
 
     squares = squares_inside(corners, Spot { x: 1, y: 1 }, Spot { x: 199, y: 199 })
     if squares > 0 { found.get_or_insert(id, 0) += squares }
