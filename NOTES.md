@@ -1,7 +1,7 @@
 # Notes
 
 ## Open questions
-None.
+- Question 13: Who gets an inhabited cell in which every share is a sliver? That happens on the township's edge, or where many villages meet. The ticket gives a sliver nobody, but then these residents would be in no village, against rules 1, 2 and 10. So the slivers split such a cell in proportion, as if `least_share_percent` were 0, and a part of it can give a chain. The other choices are to give it all to the largest share, or to refuse the year.
 
 ## Rules that must always hold
 1. Every resident is counted in exactly one village.
@@ -13,9 +13,11 @@ None.
 7. A grid of two or more cells is never accepted from its files with a `cell_size` below its true one.
 8. No chain passes through an uninhabited cell that is marked as a gap, except by bridging it within its permitted width.
 9. Listing or leaving out a cell that has no residents, no building and no gap never changes a label in a year that's accepted both ways.
-10. A cell's parts add up to its population, and by area each is less than one resident from its exact proportion.
+10. A cell's parts add up to its population, and by area each is less than one resident from its exact proportion. That is taken among the shares that aren't slivers, and is 0 for a sliver. Question 13 has the one exception.
 11. If every boundary runs along cell edges, both settings of `cut_cells` give the same tables.
 12. Under either setting, an unchanged grid shows no growth, and unchanged boundaries show no change by boundaries.
+13. With `least_share_percent` at 0 or left out, no share is a sliver, and every answer is what it was before there was such a setting.
+14. `least_share_percent` never changes the split of a cell that has no sliver.
 
 ## Other rules
 The owner has decided these, which keep the numbers that they had as questions. README.md gives their limits.
@@ -33,6 +35,8 @@ The owner has decided these, which keep the numbers that they had as questions. 
 The rest:
 
 - A midpoint that is exactly on a boundary goes to the village on its east, or on its north if the boundary runs from west to east. Boundaries are rounded to the millimeter first. The same goes for the midpoints of a cell's small squares.
+- A share is a sliver if it's below `least_share_percent` of the whole cell, however little of the cell the township has. A village's separate pieces of one cell are one share.
+- A sliver gets no residents and gives no chain. It still counts toward an overlap and the township's share, and `cuts` lists it.
 - By area, the residents left over by rounding down go one each to the villages with the largest fractions. Ties go to the first id.
 - By area, a square that is in three villages counts once toward a cell's overlap, and one that is in two parts of the same village isn't an overlap.
 - By area, `explain` names a cell for the village with the largest share, ties to the first id, but the chain's last cell for the village being explained. The line about the center always goes by the largest share, even if the chain ends on that cell.
@@ -48,11 +52,11 @@ The rest:
 - A threshold of 0% connected still takes one connected resident.
 - All of a village's residents count toward its class, whether or not they're connected.
 - The command refuses a kind of gap that `gap_meters` doesn't list, in case it's misspelled. A width of 0 forbids a kind. In the library, a kind that isn't listed is never bridged.
-- Also refused: a cell or a village that is listed twice, cells that don't line up, a village that lacks a boundary or a farm share, an unknown setting, and a `fringe_percent` above `urban_percent`.
+- Also refused: a cell or a village that is listed twice, cells that don't line up, a village that lacks a boundary or a farm share, an unknown setting, a `fringe_percent` above `urban_percent`, and a `least_share_percent` that isn't from 0 to 25, or is above 0 by midpoint.
 - A boundary that is empty, or is only points and straight lines, counts as lacking.
 - Villages are listed in the order of their ids, as text. A cell of CSV that a spreadsheet would run as a formula gets a `'` before it.
 - Two years' villages are matched by id. One that is in only one year began or ended by "boundaries".
 - "Growth" is any change in the grid, including decline. On land that is gained or given up, two things count as "boundaries" instead: its residents, and any cell that the grid doesn't list in the year when it's outside. By area, that's the year of the township's smaller share.
 - By area, if a gained cell is left out of the later grid, its clearing is "growth" and the loss of its residents is "boundaries", just as if it were listed with zeros.
-- Two years can't be compared if their `cut_cells` differ, if their cells differ in size or don't line up, or if the earlier boundaries overlap on a cell that the later grid adds.
+- Two years can't be compared if their `cut_cells` or `least_share_percent` differ, if their cells differ in size or don't line up, or if the earlier boundaries overlap on a cell that the later grid adds. If both settings differ, the command names both.
 - A comparison that is refused for several new kinds of gap names the first, in the order of text. A kind is used if any cell of the later grid is marked with it, even an inhabited one.
