@@ -35,6 +35,7 @@ pub type Position = units.Position
 pub type Meters = units.Meters
 pub type Millimeters = polygons.Millimeters
 pub type CellSize = grid.CellSize
+pub type LeastShare = grid.LeastShare
 pub type Percent = units.Percent
 pub type SixPlaces = units.SixPlaces
 

@@ -1,7 +1,7 @@
 // Lists how the cells that boundaries cut were split, so that staff can check them.
 import ./census { Census }
 import ./shares { whole_cell }
-import ./units { Percent, Position, SixPlaces }
+import ./units { Percent, Position }
 
 // What one village has of one cell. `village` is an index of `Villages.all`. `area_percent` is the
 // same under either setting, and `residents` is what the census counted.
@@ -32,13 +32,11 @@ pub fn list(census: Census) -> List<Cut> {
     if villages.size == 1 and held.any(share => share.squares == whole_cell) { continue }
 
     for village in villages {
-      squares = held.first_where(share => share.village == village)?.squares else 0
       cuts.push(Cut {
         corner: cell.corner,
         population: cell.population,
         village,
-        area_percent: SixPlaces.from_ratio(squares * 100, whole_cell, :down)
-          else panic("a share is at most 100%"),
+        area_percent: held.first_where(share => share.village == village)?.percent() else 0,
         residents: parts.first_where(part => part.village == village)?.residents else 0,
       })
     }

@@ -1,5 +1,5 @@
 // Divides each cell's residents among the villages.
-import ./grid { Cell, Grid }
+import ./grid { Cell, Grid, LeastShare }
 import ./shares { Share }
 import ./units { Position }
 import ./villages { Villages }
@@ -127,12 +127,19 @@ fn by_area(grid: Grid, held: [List<Share>]) -> Division {
 
     if cell.population == 0 { continue }
     if held[at].is_empty() { fail Unclaimed { corner: cell.corner } }
-    parts.append(split(at, cell.population, held[at]))
+    parts.append(split(at, cell.population, receiving(held[at], grid.least_share_percent)))
   }
 
   // The shares are in the order of the ids, so a tie goes to the first.
   owners = held.map(found => found.max_by(share => share.squares)?.village)
   Division { owners, parts }
+}
+
+// Returns the shares that split a cell's residents, which are those that aren't slivers. If there
+// are only slivers, they all do, since every resident must be counted somewhere.
+fn receiving(held: [Share], least: LeastShare) -> List<Share> {
+  wide = held.filter(share => share.percent() >= least)
+  if wide.is_empty() { held } else { wide }
 }
 
 // Each part is rounded down, and those left over go to the largest fractions, ties to the first.

@@ -1,14 +1,14 @@
 import ./sketches { band, survey_by_area }
 import ./villages { Village, VillageError }
 
-fn divided(row: Str, take all: List<Village>) -> Division {
-  year = survey_by_area([row], all)
+fn divided(row: Str, take all: List<Village>, least: LeastShare = 0) -> Division {
+  year = survey_by_area([row], all, least)
   divide(year.villages, year.grid)
 }
 
 // Gives each part's village and residents.
-fn amounts(row: Str, take all: List<Village>) -> List<(Size, Int)> {
-  divided(row, all).parts.map(part => (part.village, Int(part.residents)))
+fn amounts(row: Str, take all: List<Village>, least: LeastShare = 0) -> List<(Size, Int)> {
+  divided(row, all, least).parts.map(part => (part.village, Int(part.residents)))
 }
 
 test "all of a cell's residents are shared out, even if most of it is outside" {
@@ -45,4 +45,28 @@ test "a wide overlap is refused on any listed cell, and a narrow one on a midpoi
 test "the largest population is split exactly" {
   held = [Share { village: 0, squares: 10_000 }, Share { village: 1, squares: 1 }]
   expect split(0, 4_294_967_295, held).map(part => part.residents) == [4_294_537_841, 429_454]
+}
+
+test "a sliver gets nobody, and a share that is exactly on the setting isn't one" {
+  all: List<Village> = [band("a", 0, 60), band("b", 60, 96), band("c", 96, 100)]
+  expect amounts("C", all, each<LeastShare>(0, 3.999999, 4)) == [(0, 60), (1, 36), (2, 4)]
+
+  // The others are due 62.5 and 37.5, so the tie goes to the first.
+  expect amounts("C", all, each<LeastShare>(4.000001, 25)) == [(0, 63), (1, 37)]
+}
+
+test "a sliver is measured against the whole cell, even if most of that is outside" {
+  expect amounts("C", [band("a", 0, 4), band("b", 4, 10)], 5) == [(1, 100)]
+}
+
+test "a cell that has only slivers is split among them, so that nobody is lost" {
+  expect amounts("C", [band("a", 0, 3)], 5) == [(0, 100)]
+  expect amounts("C", [band("a", 0, 3), band("b", 3, 4)], 5) == [(0, 75), (1, 25)]
+
+  fifths = List.filled_by(5, at => band("v{at}", at * 20, at * 20 + 20))
+  expect amounts("C", fifths, 25) == [(0, 20), (1, 20), (2, 20), (3, 20), (4, 20)]
+}
+
+test "an empty cell is still named for a sliver" {
+  expect divided("-", [band("a", 0, 1), band("b", 1, 4)], 5).owners == [1]
 }

@@ -1,5 +1,5 @@
 // The grid of population and built-up land. Land that it doesn't list is empty.
-import ./units { Percent, Position }
+import ./units { Percent, Position, SixPlaces }
 
 // The length of a cell's side, in meters.
 pub type CellSize = Int where 1 <= it <= 1_000_000_000
@@ -7,6 +7,9 @@ pub type CellSize = Int where 1 <= it <= 1_000_000_000
 // Who gets the residents of a cell that a boundary cuts: the village that holds its midpoint, or
 // all that have a share of its area.
 pub type CutCells = midpoint | area
+
+// By area, a village's share of a cell is a sliver if it's below this percentage of the cell.
+pub type LeastShare = SixPlaces where 0 <= it <= 25
 
 pub data Cell {
   corner: Position,  // The south-west corner.
@@ -31,6 +34,7 @@ pub GridError is Shown {
 pub type Grid {
   pub readonly cell_size: CellSize,
   pub readonly cut_cells: CutCells,
+  pub readonly least_share_percent: LeastShare,
   pub readonly cells: List<Cell>,
 }
   claim is_in_order(@cells)
@@ -39,11 +43,15 @@ pub fn Grid.new(
   cell_size: CellSize,
   take cells: List<Cell>,
   cut_cells: CutCells = :midpoint,
+  least_share_percent: LeastShare = 0,
 ) -> Grid fails GridError {
+  require cut_cells is :area or least_share_percent == 0
+
   // No cell is lost, changed or made up.
   claim if succeeds {
     result.cell_size == cell_size
       and result.cut_cells == cut_cells
+      and result.least_share_percent == least_share_percent
       and is_permutation(result.cells, old cells)
   }
 
@@ -59,21 +67,22 @@ pub fn Grid.new(
     }
   }
 
-  Grid { cell_size, cut_cells, cells }
+  Grid { cell_size, cut_cells, least_share_percent, cells }
 }
 
 // The same cells in another order make the same Grid.
 pub fn order_is_ignored(
   cell_size: CellSize,
   cut_cells: CutCells,
+  least_share_percent: LeastShare,
   a: [Cell],
   b: [Cell],
 ) -> ProofOnly<Bool> {
   proved require is_permutation(a, b)
   claim if succeeds { result }
 
-  first = Grid.new(cell_size, a, cut_cells)
-  second = Grid.new(cell_size, b, cut_cells)
+  first = Grid.new(cell_size, a, cut_cells, least_share_percent)
+  second = Grid.new(cell_size, b, cut_cells, least_share_percent)
   proof permutation_sorted(first.cells, second.cells, comes_before)
   proof_only(identical(first, second))
 }

@@ -3,6 +3,7 @@
 // east, since a large grid has too many to visit.
 import ./grid { Cell, CellSize, Grid }
 import ./polygons { Polygon, millimeters_per_meter }
+import ./units { Percent, SixPlaces }
 
 const squares_per_side = 100
 pub const whole_cell = squares_per_side * squares_per_side
@@ -13,6 +14,11 @@ pub const tolerance = whole_cell / 10
 pub type Squares = Int where 0 <= it <= whole_cell
 
 pub data Share { village: Size, squares: Squares } where squares > 0
+
+// This is exact, since a square is 0.01% of its cell.
+pub fn Share.percent(self) -> Percent {
+  SixPlaces.from_ratio(@squares * 100, whole_cell, :down) else panic("a share is at most 100%")
+}
 
 // Too much of a cell is in several villages, and these two are among those that overlap there.
 pub data Overlap { cell: Size, first: Size, second: Size }

@@ -1,6 +1,6 @@
 // Helpers that let a test draw its input.
 import ./census { Survey }
-import ./grid { Cell, Grid }
+import ./grid { Cell, Grid, LeastShare }
 import ./polygons { Point, Polygon }
 import ./thresholds { Thresholds }
 import ./units { Percent, Position }
@@ -70,8 +70,8 @@ pub fn band(id: Str, west: Int, east: Int) -> Village {
   Village { ..strip(id, 0, 1), boundary: [Polygon { rings: [outline] }] }
 }
 
-pub fn survey_by_area(rows: [Str], take villages: List<Village>) -> Survey {
-  Survey { ..survey([], villages), grid: Grid.new(100, sketch_cells(rows), :area) }
+pub fn survey_by_area(rows: [Str], take villages: List<Village>, least: LeastShare = 0) -> Survey {
+  Survey { ..survey([], villages), grid: Grid.new(100, sketch_cells(rows), :area, least) }
 }
 
 pub fn survey(rows: [Str], take villages: List<Village>) -> Survey {
