@@ -41,14 +41,16 @@ pub fn class_residents(histories: [History], label: Label, stage: fn(History) ->
   })
 }
 
-// `different_cells` covers `cut_cells` too, since a new case would break a caller's `match`.
+// `different_cells` covers `cut_cells` and `least_share_percent` too, since a new case would break
+// a caller's `match`.
 pub type Incomparable = different_cells | new_gap(Text) | earlier_overlap(VillageError)
 
 pub Incomparable is Shown {
   fn text(self) -> Text {
     match self {
       :different_cells =>
-        "the two grids' cells differ in size, or don't line up, or the years' cut_cells differ"
+        "the two grids' cells differ in size, or don't line up, or the years' cut_cells differ, "
+          + "or their least_share_percent does"
       :new_gap(kind) =>
         "the later grid uses the gap \"{kind}\", which only the later settings name. "
           + "Add it to gap_meters in the earlier settings, with 0 if it wasn't permitted then"
@@ -85,6 +87,7 @@ pub fn compare(earlier: Census, later: Census) -> List<History> {
   // A change of method would be blamed on something else.
   claim if succeeds {
     earlier.settlements.grid.cut_cells == later.settlements.grid.cut_cells
+      and earlier.settlements.grid.least_share_percent == later.settlements.grid.least_share_percent
   }
 
   if earlier.settlements.grid.mismatch(later.settlements.grid) is not none {
@@ -149,6 +152,8 @@ fn transfer(before: Squares, after: Squares) -> Transfer? {
 fn grown_grid(earlier: Census, later: Census) -> Grid {
   proved require earlier.settlements.grid.cell_size == later.settlements.grid.cell_size
   proved require earlier.settlements.grid.cut_cells == later.settlements.grid.cut_cells
+  proved require earlier.settlements.grid.least_share_percent
+    == later.settlements.grid.least_share_percent
   claim if has_no_growth(earlier, later) { identical(result, earlier.settlements.grid) }
   claim if has_same_land(earlier, later) { identical(result, later.settlements.grid) }
   claim every at in 0..later.settlements.grid.cells.size {
@@ -189,7 +194,7 @@ fn grown_grid(earlier: Census, later: Census) -> Grid {
     }
   }
 
-  Grid.new(before.cell_size, cells, before.cut_cells) catch _ {
+  Grid.new(before.cell_size, cells, before.cut_cells, before.least_share_percent) catch _ {
     panic("the grids line up, and each place is taken from only one of them")
   }
 }

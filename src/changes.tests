@@ -1,5 +1,5 @@
 import random { Rng }
-import ./grid { CutCells }
+import ./grid { CutCells, LeastShare }
 import ./maps { random_map }
 import ./model
 import ./sketches { band, sketch_cells, strip, survey, survey_by_area }
@@ -152,6 +152,39 @@ test "years whose cut_cells differ can't be compared" {
   first = each(0, 1)
   expect compared(years[first], years[1 - first]) fails Incomparable.different_cells
   expect "{Incomparable.different_cells}".contains("cut_cells")
+}
+
+test "years whose least_share_percent differ can't be compared" {
+  (before, after) = each<(LeastShare, LeastShare)>((0, 5), (5, 0), (5, 5.000001))
+  whole = band("a", 0, 100)
+  expect compared(
+    survey_by_area(["."], [whole], before),
+    survey_by_area(["."], [whole], after),
+  ) fails Incomparable.different_cells
+  expect "{Incomparable.different_cells}".contains("least_share_percent")
+}
+
+// The two villages share one cell, of which less than 5% is a sliver.
+fn meeting_at(border: Int, row: Str) -> Survey {
+  survey_by_area([row], [band("a", 0, border), band("b", border, 100)], 5)
+}
+
+test "a sliver gets no growth, and gets its residents by boundaries when it's widened" {
+  expect summary(meeting_at(97, "."), meeting_at(96, "C")) == ["a 90 0 ", "b 0 0 "]
+  expect summary(meeting_at(97, "."), meeting_at(95, "C")) == ["a 90 -5 ", "b 0 5 "]
+}
+
+test "a sliver counts toward the township's share" {
+  // That share rises by 11% of the cell, and would rise by 7% without b.
+  earlier = survey_by_area(["."], [band("a", 0, 50)], 5)
+  later = survey_by_area(["C"], [band("a", 0, 57), band("b", 57, 61)], 5)
+  expect summary(earlier, later) == ["a 0 90 ", "b 0 0 boundaries"]
+}
+
+test "growth is counted in a cell that had only a sliver, and nobody in it" {
+  earlier = survey_by_area(["-"], [band("a", 0, 3)], 5)
+  later = survey_by_area(["."], [band("a", 0, 8)], 5)
+  expect summary(earlier, later) == ["a 10 0 "]
 }
 
 test "a renamed village goes by its later name" {
