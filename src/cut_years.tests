@@ -2,16 +2,26 @@
 import ./input { Texts }
 import ./riverside
 
-// `rings` is as GeoJSON has them, without the outer brackets.
-pub data Drawn { id: Text, name: Text, farm_percent: Int, rings: Text }
+// Each of `polygons` is its rings as GeoJSON has them, without the outer brackets.
+pub data Drawn { id: Text, name: Text, farm_percent: Int, polygons: List<Text> }
 
 pub fn drawn(id: Int, name: Str, farm_percent: Int, rings: Str) -> Drawn {
-  Drawn { id: "{id}", name, farm_percent, rings }
+  Drawn { id: "{id}", name, farm_percent, polygons: [rings] }
 }
 
 // A ring that is as high as the first row of cells.
-pub fn across(west: Int, east: Int) -> Text {
-  "[[{west}, 0], [{east}, 0], [{east}, 100], [{west}, 100], [{west}, 0]]"
+pub fn across(west: Int, east: Int) -> Text { rectangle(west, 0, east, 100) }
+
+pub fn rectangle(west: Int, south: Int, east: Int, north: Int) -> Text {
+  "[[{west}, {south}], [{east}, {south}], [{east}, {north}], [{west}, {north}], [{west}, {south}]]"
+}
+
+fn Drawn.geometry(self) -> Text {
+  if @polygons is [rings] {
+    return "\{\"type\": \"Polygon\", \"coordinates\": [{rings}]}"
+  }
+
+  "\{\"type\": \"MultiPolygon\", \"coordinates\": [[{@polygons.join("], [")}]]}"
 }
 
 // With no `cut_cells`, the settings leave it out.
@@ -19,7 +29,7 @@ pub fn year(cut_cells: Str?, rows: [Text], villages: [Drawn]) -> Texts {
   setting = cut_cells.map(name => "\"cut_cells\": \"{name}\", ") else ""
   features = villages.map(village => """
     \{"type": "Feature", "properties": \{"id": "{village.id}", "name": "{village.name}"},
-      "geometry": \{"type": "Polygon", "coordinates": [{village.rings}]}}
+      "geometry": {village.geometry()}}
     """)
 
   Texts {
@@ -36,6 +46,20 @@ pub fn year(cut_cells: Str?, rows: [Text], villages: [Drawn]) -> Texts {
     farm_shares: "id,farm_percent\n"
       + villages.map(village => "{village.id},{village.farm_percent}\n").join(""),
   }
+}
+
+pub fn with_least_share(percent: Str, texts: Texts) -> Texts {
+  setting = "\"least_share_percent\": {percent}, \"thresholds\""
+  Texts { ..texts, settings: texts.settings.replace(`"thresholds"`, setting) }
+}
+
+// Eastbank's boundary strays into Market Town's cell, as far west as `border`.
+pub fn with_stray_boundary(cut_cells: Str?, border: Int = 97, population: Int = 1000) -> Texts {
+  year(
+    cut_cells,
+    ["0,0,{population},90,", "100,0,40,10,"],
+    [drawn(1, "Market Town", 5, across(0, border)), drawn(2, "Eastbank", 20, across(border, 200))],
+  )
 }
 
 // Mill Yard is an enclave inside one cell, and Reed Marsh overlaps a corner of Market Town.

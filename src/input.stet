@@ -3,7 +3,7 @@ import csv
 import json { Json }
 import ./census { Survey }
 import ./geojson { Feature }
-import ./grid { Cell, CellSize, CutCells, Grid }
+import ./grid { Cell, CellSize, CutCells, Grid, LeastShare }
 import ./thresholds { Thresholds }
 import ./units { Meters, Percent, Position }
 import ./villages { Village, Villages }
@@ -18,7 +18,15 @@ pub table File | file_name: Str {
 pub data Texts { settings: Text, grid: Text, boundaries: Text, farm_shares: Text }
 pub data InputError { file: File, message: Text }
 
-data Settings { cell_size: CellSize, cut_cells: CutCells = :midpoint, thresholds: Thresholds }
+data Settings {
+  cell_size: CellSize,
+  cut_cells: CutCells = :midpoint,
+  least_share_percent: LeastShare = 0,
+  thresholds: Thresholds,
+}
+  where cut_cells is :area or least_share_percent == 0,
+    "least_share_percent must be 0 unless cut_cells is \"area\""
+
 data GridRow { x: Meters, y: Meters, population: u32, built_up_percent: Percent, gap: Text? }
 data FarmRow { id: Text, farm_percent: Percent }
 
@@ -44,7 +52,7 @@ pub fn parse(texts: Texts) -> Survey {
   features = in_file(:boundaries, () => geojson.parse(texts.boundaries))
   farm_rows = in_file(:farm_shares, () => csv.decode<FarmRow>(texts.farm_shares, ',', trimmed))
   Survey {
-    grid: build_grid(settings.cell_size, cells, settings.cut_cells),
+    grid: build_grid(settings, cells),
     villages: join(features, farm_rows),
     thresholds: settings.thresholds,
   }
@@ -67,16 +75,19 @@ fn GridRow.cell(self, thresholds: Thresholds) -> Cell {
 }
 
 // With too small a size, no cells would touch, and every village would be cut off without a word.
-fn build_grid(cell_size: CellSize, take cells: List<Cell>, cut_cells: CutCells) -> Grid {
+fn build_grid(settings: Settings, take cells: List<Cell>) -> Grid {
   claim if succeeds { is_at_true_size(result) }
 
+  Settings { cell_size, cut_cells, least_share_percent, .. } = settings
   if grid.largest_fit(cells) is some(largest) and largest > cell_size {
     message = "cell_size is {cell_size}, but the grid's cells all line up at {largest}. "
       + "If {cell_size} is right, list an empty cell beside another"
     fail InputError { file: :settings, message }
   }
 
-  Grid.new(cell_size, cells, cut_cells) catch e { fail InputError { file: :grid, message: "{e}" } }
+  Grid.new(cell_size, cells, cut_cells, least_share_percent) catch e {
+    fail InputError { file: :grid, message: "{e}" }
+  }
 }
 
 // Each village must have exactly one boundary and one farm share.

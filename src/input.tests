@@ -115,6 +115,31 @@ test "any other cut_cells is refused" {
     .starts_with(`settings.json: "cut_cells`)
 }
 
+fn by_area_with(least: Str) -> Text {
+  "\"cut_cells\": \"area\", \"least_share_percent\": {least}, \"cell_size\""
+}
+
+test "least_share_percent is from 0 to 25, and 0 if it's left out" {
+  var texts = sample.texts()
+  expect parse(texts).grid.least_share_percent == 0
+  chosen = each<LeastShare>(0, 0.000001, 2.5, 25)
+  texts.settings = texts.settings.replace(`"cell_size"`, by_area_with("{chosen}"))
+  expect parse(texts).grid.least_share_percent == chosen
+}
+
+test "any other least_share_percent is refused" {
+  value = each("-0.000001", "25.000001", "101", "1e30", "2.0000001", `"5%"`, "null", "true", "[5]")
+  expect complaint(:settings, `"cell_size"`, by_area_with(value))
+    .starts_with(`settings.json: "least_share_percent": `)
+}
+
+test "by midpoint, least_share_percent can only be 0" {
+  start = each("", `"cut_cells": "midpoint", `) + `"least_share_percent": `
+  expect complaint(:settings, `"cell_size"`, start + `0, "cell_size"`) == "accepted"
+  expect complaint(:settings, `"cell_size"`, start + `0.000001, "cell_size"`)
+    == `settings.json: least_share_percent must be 0 unless cut_cells is "area"`
+}
+
 test "each village needs exactly one boundary and one farm share" {
   expect complaint(:farm_shares, "102,", "101,") == "farm_shares.csv: village 101 is listed twice"
   expect complaint(:farm_shares, "102,", "109,") == "farm_shares.csv: village 102 is missing"

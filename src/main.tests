@@ -1,6 +1,6 @@
 // These tests run the real main on a simulated machine.
 import server/scenarios { CommandResult, run_command, start_command, write_file }
-import ./cut_years { across, drawn }
+import ./cut_years { across, drawn, rectangle, with_least_share, with_stray_boundary }
 import ./riverside
 import ./sample
 
@@ -422,5 +422,138 @@ test "cuts refuses just what classify refuses" with scenarios {
 
     expect run_on(Texts { ..cut_years.with_mill_yard(), settings: year.settings }, "cuts year")
       == complains(1, "year: the cell at (300, 0) has residents, but is outside every village")
+  })
+}
+
+test "a sliver of a town's cell doesn't make an empty village urban" with scenarios {
+  scenarios.run(main, autostart: false, () => {
+    year = cut_years.year(
+      "area",
+      ["0,0,1000,90,", "100,0,0,0,"],
+      [drawn(1, "Market Town", 5, across(0, 98)), drawn(2, "Reed Marsh", 20, across(98, 200))],
+    )
+    expect run_on(with_least_share("5", year), "classify year") == prints("""
+      id,name,label,reason,residents,connected,farm_percent
+      1,Market Town,urban,connected,1000,1000,5
+      2,Reed Marsh,rural,no_residents,0,0,20
+      """)
+    expect run_on(each(year, with_least_share("0", year)), "classify year") == prints("""
+      id,name,label,reason,residents,connected,farm_percent
+      1,Market Town,urban,connected,980,980,5
+      2,Reed Marsh,urban,connected,20,20,20
+      """)
+  })
+}
+
+test "cuts lists a sliver with no residents" with scenarios {
+  scenarios.run(main, autostart: false, () => {
+    var elm = drawn(2, "Elm", 20, across(60, 96))
+    elm.polygons.push(across(195, 200))
+    year = cut_years.year(
+      "area",
+      ["0,0,101,90,", "100,0,200,90,"],
+      [drawn(1, "Ash", 5, across(0, 60)), elm, drawn(3, "Oak", 20, across(96, 195))],
+    )
+    expect run_on(with_least_share("5", year), "cuts year") == prints("""
+      x,y,population,id,name,area_percent,residents
+      0,0,101,1,Ash,60,63
+      0,0,101,2,Elm,36,38
+      0,0,101,3,Oak,4,0
+      100,0,200,2,Elm,5,10
+      100,0,200,3,Oak,95,190
+      """)
+  })
+}
+
+test "one square can make a share a sliver" with scenarios {
+  scenarios.run(main, autostart: false, () => {
+    year = cut_years.year(
+      "area",
+      ["0,0,400,90,"],
+      [
+        drawn(1, "Ash", 5, rectangle(0, 0, 100, 90)),
+        drawn(2, "Elm", 20, rectangle(0, 90, 50, 95)),
+        drawn(3, "Oak", 20, rectangle(0, 97, 83, 100)),
+      ],
+    )
+    expect run_on(with_least_share("2.5", year), "cuts year") == prints("""
+      x,y,population,id,name,area_percent,residents
+      0,0,400,1,Ash,90,389
+      0,0,400,2,Elm,2.5,11
+      0,0,400,3,Oak,2.49,0
+      """)
+  })
+}
+
+test "a sliver gives no chain" with scenarios {
+  scenarios.run(main, autostart: false, () => {
+    expect run_on(with_least_share("5", with_stray_boundary("area")), "explain year 2")
+      == prints("""
+        Eastbank (2) is rural: no residents are connected, and it isn't urban by itself.
+
+                    has     urban   urban by itself  fringe
+        residents   40              >= 5000
+        connected   0 (0%)  >= 60%                   >= 20%
+        farm share  20%     <= 30%  <= 10%
+
+        No chain leads from a qualifying center to any of its residents.
+        """)
+  })
+}
+
+test "compare gives a sliver nobody at any step" with scenarios {
+  scenarios.run(main, autostart: false, () => {
+    write_year("earlier", with_least_share("5", with_stray_boundary("area")))
+    write_year("later", with_least_share("5", with_stray_boundary("area", 96, 1100)))
+    expect run_command("compare earlier later") == prints("""
+      id,name,earlier_label,later_label,causes,earlier_residents,by_growth,by_boundaries,later_residents
+      1,Market Town,urban,urban,,1000,100,0,1100
+      2,Eastbank,rural,rural,,40,0,0,40
+      """)
+  })
+}
+
+test "compare refuses years whose least_share_percent differ" with scenarios {
+  scenarios.run(main, autostart: false, () => {
+    later = with_stray_boundary("area", 96, 1100)
+    write_year("earlier", with_stray_boundary("area"))
+    write_year("later", with_least_share("0.0", later))
+    expect run_command("compare earlier later").exit_code == 0
+
+    write_year("later", with_least_share("5", later))
+    refusal = "least_share_percent is 0 in the earlier year, but 5 in the later one"
+    expect run_command("compare earlier later") == complains(1, refusal)
+
+    write_year("earlier", with_stray_boundary(none))
+    expect run_command("compare earlier later") == complains(
+      1,
+      `cut_cells is "midpoint" in the earlier year, but "area" in the later one, and ` + refusal,
+    )
+  })
+}
+
+test "least_share_percent is refused in a year that goes by midpoint" with scenarios {
+  scenarios.run(main, autostart: false, () => {
+    expect run_on(with_least_share("5", with_stray_boundary("midpoint")), "totals year")
+      == complains(
+        1,
+        `year/settings.json: least_share_percent must be 0 unless cut_cells is "area"`,
+      )
+  })
+}
+
+test "slivers count toward an overlap" with scenarios {
+  scenarios.run(main, autostart: false, () => {
+    year = cut_years.year(
+      "area",
+      ["0,0,0,0,", "100,0,100,90,"],
+      [
+        drawn(1, "Ash", 5, across(0, 200)),
+        drawn(2, "Elm", 20, across(194, 300)),
+        drawn(3, "Oak", 20, rectangle(100, 94, 190, 200)),
+      ],
+    )
+    expect run_on(with_least_share("10", year), "totals year")
+      == complains(1, "year: villages 1 and 3 both cover the cell at (100, 0)")
   })
 }
