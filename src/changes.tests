@@ -272,6 +272,7 @@ test "growth is what would have happened on the earlier boundaries" (seed: u64) 
     ..other,
     cell_size: earlier.cell_size,
     cut_cells: earlier.cut_cells,
+    least_share: earlier.least_share,
     origin: earlier.origin,
   }
 

@@ -3,7 +3,7 @@ import random { Rng }
 import ./census { Census, Survey }
 import ./changes { Cause }
 import ./explanation
-import ./grid { CutCells }
+import ./grid { CutCells, LeastShare }
 import ./input { Texts }
 import ./labels { Label }
 import ./maps { along_cell_edges, squares_at }
@@ -11,7 +11,7 @@ import ./model { Outcome }
 import ./polygons { Polygon }
 import ./tables
 import ./thresholds { Thresholds }
-import ./townships { Township, random_township_with_margin }
+import ./townships { Township, random_least_share, random_township_with_margin }
 import ./villages { Village }
 
 fn shuffled<T: Copy>(items: [T], edit rng: Rng) -> List<T> {
@@ -87,6 +87,10 @@ fn texts(survey: Survey, edit rng: Rng) -> Texts {
     settings.push(("cut_cells", "\"{survey.grid.cut_cells.name}\""))
   }
 
+  if survey.grid.least_share_percent > 0 or rng.chance(0.5) {
+    settings.push(("least_share_percent", "{survey.grid.least_share_percent}"))
+  }
+
   Texts {
     settings: json_object(settings, edit rng),
     grid: csv_text(["x", "y", "population", "built_up_percent", "gap"], cells, edit rng),
@@ -128,9 +132,11 @@ test "the order of the files' rows, columns, features and keys changes no report
 fn uncut_reports(seed: u64, cut_cells: CutCells) -> List<Text> {
   var rng = random.new(seed)
   earlier = random_township_with_margin(edit rng)
+  drawn = random_least_share(edit rng)
+  least_share: LeastShare = if cut_cells is :area { drawn } else { 0 }
   years = [earlier, earlier.a_year_later(edit rng)][..].map(year => {
     uncut = Township { ..year, parcels: along_cell_edges(year.parcels) }.without_outsiders()
-    classify_files(Township { ..uncut, cut_cells }, edit rng)
+    classify_files(Township { ..uncut, cut_cells, least_share }, edit rng)
   })
 
   reports(years[0], years[1])

@@ -1,7 +1,7 @@
 // Random townships, in plain numbers that a model can read without the library's help.
 import random { Rng }
 import ./census { Survey }
-import ./grid { Cell, CellSize, CutCells, Grid }
+import ./grid { Cell, CellSize, CutCells, Grid, LeastShare }
 import ./maps { Parcel, Spot, outline, owner_at, random_map, side, squares_at }
 import ./polygons { Point, Polygon }
 import ./thresholds { Thresholds }
@@ -18,6 +18,7 @@ fn Plot.index(self) -> Int { @row * side + @column }
 pub data Township {
   cell_size: CellSize,
   cut_cells: CutCells,
+  least_share: LeastShare,
   origin: Position,
   plots: List<Plot>,
   farms: Map<Text, Percent>,
@@ -35,6 +36,7 @@ pub fn random_township(edit rng: Rng, cut_cells: CutCells = :midpoint) -> Townsh
   Township {
     cell_size,
     cut_cells,
+    least_share: if cut_cells is :area { random_least_share(edit rng) } else { 0 },
     origin: Position { x: pick(edit rng, corners), y: pick(edit rng, corners) },
     plots: random_plots(edit rng),
     parcels: random_map(edit rng, farms.keys().map(id => some(id))),
@@ -116,6 +118,11 @@ pub fn random_farm_share(edit rng: Rng) -> Percent {
   pick<Percent>(edit rng, [10, 10.000001, 30, 30.000001])
 }
 
+// It's often 0, or exactly on a share that the maps have, or just past one.
+pub fn random_least_share(edit rng: Rng) -> LeastShare {
+  pick<LeastShare>(edit rng, [0, 0, 0, 5, 12.5, 12.500001, 25, 25])
+}
+
 // Each threshold is often exactly on a value that the plots or the villages have, or just past it.
 pub fn random_rules(edit rng: Rng, cell_size: CellSize) -> Thresholds {
   density = pick(edit rng, [0, 20, 99, 100, 100]) * 1_000_000 / (cell_size * cell_size)
@@ -183,7 +190,8 @@ pub fn Township.survey(self, edit rng: Rng) -> Survey {
   rng.shuffle(edit all)
   rng.shuffle(edit gaps)
   thresholds = Thresholds { ..@rules, gap_meters: Map.of_pairs(gaps) }
-  Survey { grid: Grid.new(@cell_size, cells, @cut_cells), villages: Villages.new(all), thresholds }
+  grid = Grid.new(@cell_size, cells, @cut_cells, @least_share)
+  Survey { grid, villages: Villages.new(all), thresholds }
 }
 
 // This is a millimeter across, and holds no cell's midpoint.
