@@ -43,14 +43,31 @@ spec fn go_to_owners(parts: [Part], cells: [Cell], owners: [Size?]) -> Bool {
   }
 }
 
-// Whether each part is in proportion to its village's share, and each share has such a part, unless
-// it's due less than one resident. `held` has each cell's shares.
-spec fn follow_shares(parts: [Part], cells: [Cell], held: [List<Share>]) -> Bool {
+// A square is a hundredth of a percent of its cell, and `units` are millionths of a percent.
+spec fn is_sliver(share: Share, least: LeastShare) -> Bool { share.squares * 10_000 < least.units }
+
+// The shares among which a cell's exact proportions are taken.
+spec fn counted(held: [Share], least: LeastShare) -> [Share] {
+  if held.all(share => is_sliver(share, least)) { return held }
+  held.filter(share => not is_sliver(share, least))
+}
+
+// Whether each part is in proportion to its village's counted share, and each counted share has
+// such a part, unless it's due less than one resident. `held` has each cell's shares.
+spec fn follow_shares(
+  parts: [Part],
+  cells: [Cell],
+  held: [List<Share>],
+  least: LeastShare,
+) -> Bool {
   held.size == cells.size
     and (every part in parts {
-      part.cell < cells.size and has_share(part, cells[part.cell].population, held[part.cell])
+      part.cell < cells.size
+        and has_share(part, cells[part.cell].population, counted(held[part.cell], least))
     })
-    and every at, cell in cells { are_served(held[at], at, cell.population, parts) }
+    and every at, cell in cells {
+      are_served(counted(held[at], least), at, cell.population, parts)
+    }
 }
 
 spec fn has_share(part: Part, population: Int, held: [Share]) -> Bool {
@@ -86,7 +103,7 @@ pub fn divide(township: Villages, grid: Grid) -> Division {
 
   claim if succeeds and grid.cut_cells is :area {
     township.shares(grid, shares.tolerance) returns held
-      and follow_shares(result.parts, grid.cells, held)
+      and follow_shares(result.parts, grid.cells, held, grid.least_share_percent)
   }
 
   match grid.cut_cells {
@@ -117,13 +134,23 @@ fn by_area(grid: Grid, held: [List<Share>]) -> Division {
   claim if succeeds {
     result.owners.size == grid.cells.size
       and add_up(result.parts, grid.cells)
-      and follow_shares(result.parts, grid.cells, held)
+      and follow_shares(result.parts, grid.cells, held, grid.least_share_percent)
+  }
+
+  // A cell that has no sliver is split among all its shares, in a way that can't see the setting.
+  claim if succeeds {
+    every at, cell in grid.cells {
+      if cell.population > 0
+          and not held[at].any(share => is_sliver(share, grid.least_share_percent)) {
+        result.parts.filter(part => part.cell == at) == split(at, cell.population, held[at])
+      }
+    }
   }
 
   var parts = List<Part>()
   for at, cell in grid.cells {
     invariant add_up(parts, grid.cells[..at])
-    invariant follow_shares(parts, grid.cells[..at], held[..at])
+    invariant follow_shares(parts, grid.cells[..at], held[..at], grid.least_share_percent)
 
     if cell.population == 0 { continue }
     if held[at].is_empty() { fail Unclaimed { corner: cell.corner } }
@@ -138,6 +165,11 @@ fn by_area(grid: Grid, held: [List<Share>]) -> Division {
 // Returns the shares that split a cell's residents, which are those that aren't slivers. If there
 // are only slivers, they all do, since every resident must be counted somewhere.
 fn receiving(held: [Share], least: LeastShare) -> List<Share> {
+  claim result == counted(held, least)
+
+  // Nothing is left out if there's no sliver, and at 0 there never is.
+  claim if least == 0 or not held.any(share => is_sliver(share, least)) { result == held }
+
   wide = held.filter(share => share.percent() >= least)
   if wide.is_empty() { held } else { wide }
 }

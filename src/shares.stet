@@ -17,6 +17,8 @@ pub data Share { village: Size, squares: Squares } where squares > 0
 
 // This is exact, since a square is 0.01% of its cell.
 pub fn Share.percent(self) -> Percent {
+  claim result.units == @squares * 10_000
+
   SixPlaces.from_ratio(@squares * 100, whole_cell, :down) else panic("a share is at most 100%")
 }
 
