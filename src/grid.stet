@@ -45,8 +45,6 @@ pub fn Grid.new(
   cut_cells: CutCells = :midpoint,
   least_share_percent: LeastShare = 0,
 ) -> Grid fails GridError {
-  require cut_cells is :area or least_share_percent == 0
-
   // No cell is lost, changed or made up.
   claim if succeeds {
     result.cell_size == cell_size
@@ -57,6 +55,11 @@ pub fn Grid.new(
 
   // A grid's own cells make that grid again.
   claim if succeeds and is_in_order(old cells) { identical(result.cells, old cells) }
+
+  // A new case of GridError would break a caller's `match`, and a `require` wouldn't say why.
+  if cut_cells is :midpoint and least_share_percent > 0 {
+    panic("least_share_percent must be 0 unless cut_cells is :area")
+  }
 
   cells.sort_with(comes_before)
   for at in 1..cells.size {

@@ -63,3 +63,12 @@ grep -qx '2000,0,2,0,V,30,1' out
 
 "$PROGRAM" compare earlier cut > out
 grep -qx '0,V,urban,urban,,2798,0,20,2818' out
+
+# With 20 residents in a cell, a shift of 20 m would move four of them, but that share is a sliver.
+make_year sliver 20
+sed 's/,2,/,20,/' earlier/grid.csv > sliver/grid.csv
+sed 's/"cell_size"/"least_share_percent": 25, &/' cut/settings.json > sliver/settings.json
+
+"$PROGRAM" cuts sliver > out
+test "$(grep -c ',V,20,0$' out)" = 49000
+test "$(grep -c ',V,80,20$' out)" = 49000

@@ -1,6 +1,6 @@
 #!/bin/sh
 # Adds this project to a new one, as a user of the library would. From there it labels the sample,
-# and runs the example in README.md, as it is and by area.
+# and runs the example in README.md, as it is, by area and with a sliver.
 set -eu
 
 project=$(cd "$(dirname "$0")/.." && pwd)
@@ -73,3 +73,21 @@ END
 
 stet run src/main.stet > out
 grep -qx '(100, 0) true 40' out
+
+# Elm keeps a fifth of its second cell, and Oak takes the rest. At 25, that fifth is a sliver.
+oak='Village { ..elm, id: "2", boundary: [Polygon { rings: [outline.map(shifted)] }] }'
+sed -e 's/:area)/:area, 25)/' -e 's/(150,/(120,/g' -e "s/\[elm\]/[elm, $oak]/" src/main.stet > example
+cat example - > src/main.stet <<'END'
+
+fn shifted(point: Point) -> Point { Point { ..point, x: point.x + 120_000 } }
+END
+
+stet run src/main.stet > out
+printf '(100, 0) false 0\n(100, 0) false 40\n' > expected
+tail -n 2 out | diff expected -
+
+# By midpoint, the setting is refused by name.
+sed 's/:area, 25/:midpoint, 25/' src/main.stet > example
+mv example src/main.stet
+if stet run src/main.stet > out 2>&1; then exit 1; fi
+grep -q 'least_share_percent must be 0' out
