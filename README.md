@@ -39,7 +39,7 @@ longitude and latitude. Every share is a percentage from 0 to 100, with up to si
 | grid.csv | `x,y,population,built_up_percent,gap`. x and y are a cell's south-west corner, in whole meters. `gap` is blank, or a kind of gap such as `river`. Empty land can be left out. |
 | boundaries.geojson | A Polygon or MultiPolygon feature for each village, with the properties `id` and `name`. |
 | farm_shares.csv | `id,farm_percent`, with a row for each village. |
-| settings.json | `cell_size` in meters, `cut_cells` if it isn't `"midpoint"`, and the `thresholds` that are named below. The sample's aren't official. |
+| settings.json | `cell_size` in meters, `cut_cells` if it isn't `"midpoint"`, `least_share_percent` if it isn't 0, and the `thresholds` that are named below. The sample's aren't official. |
 
 The files can't be links that lead out of their folder.
 
@@ -56,16 +56,25 @@ villages hold one, or if a cell has residents and no village.
 **By area,** a cell is 100 by 100 small squares. A village's **share** is the percentage of them whose
 midpoints it holds, and the township's is the percentage that any village holds.
 
-- All of the cell's residents go to the villages with a share, in proportion. Each part is rounded
-  down, and those left over go to the largest fractions, ties to the first id in the order of text.
+- All of the cell's residents go to the villages with a share, in proportion, apart from slivers. Each
+  part is rounded down, and those left over go to the largest fractions, ties to the first id in the
+  order of text.
 - Input is refused if more than 10% of a listed cell is in two or more villages, or if a cell has
   residents and no village has a share.
 - A cell is still built-up, dense and linked as a whole. A village's part of a cell in a settlement is
   connected, but a share that gets no residents gives no chain.
 - `explain` names a cell for its largest share, and a chain's last cell for the village it explains.
 
-Under either setting, `cuts` prints `x,y,population,id,name,area_percent,residents` for each village
-with a share or residents in an inhabited cell, unless one village holds that cell whole and alone.
+A share is a **sliver** if it's below `least_share_percent`, which keeps a boundary that is drawn
+slightly off from deciding a label. It's from 0 to 25, and 0 if left out. By midpoint it must be 0.
+
+- A sliver gets none of the cell's residents, and so gives no chain. The other shares split them. With
+  the setting at 5, shares of 60%, 36% and 4% split 101 residents as 63, 38 and 0.
+- If a cell has only slivers, they split it as if the setting were 0, so that nobody goes uncounted.
+- A sliver still counts toward an overlap and the township's share, and `cuts` still lists it.
+
+By midpoint or by area, `cuts` prints `x,y,population,id,name,area_percent,residents` for each
+village with a share or residents in an inhabited cell, unless one village holds that cell whole and alone.
 
 ## The rules
 A value that is exactly on a threshold meets it.
@@ -109,7 +118,8 @@ Where the township gains or gives up land, one of the two surveys knows less abo
 By area, a cell is gained if the township's share rises from nothing, or by more than 10% of the cell,
 and given up if it falls to nothing, or by more than that. It's taken to be outside in the year of its
 smaller share. In any other cell, a change of residents is **growth**, split by the earlier
-boundaries, and a change of shares is **boundaries**. Years whose `cut_cells` differ are refused.
+boundaries, and a change of shares is **boundaries**. Years whose `cut_cells` or
+`least_share_percent` differ are refused.
 
 Land that is outside the township in both years, and is listed in only one, counts as **growth** even
 if nothing was built or cleared. So list the same such land in both.
@@ -127,6 +137,8 @@ NOTES.md has the finer rules.
   count only the township's residents, since all of them are shared out.
 - By area, overlaps and shifts of the township's edge within 10% of a cell pass unnoticed. So if such a
   shift takes in houses, their residents count as **growth**.
+- People who really live on a sliver are counted in a neighboring village. So a village that has
+  nothing but slivers may get nobody, and is then rural.
 - A center is found by its density and residents. A seat of government isn't one for that alone.
 - Connection alone doesn't make a farming village urban, and a standalone one has no chain to show
   unless some of its residents are connected.
@@ -145,9 +157,11 @@ urban_rural.stet lists all that it offers, and none of it touches files. Get a `
 which takes the four files' text, or build one as below. Only `parse` refuses a `cell_size` that looks
 too small. Pass the survey to `classify`, and pass two results to `compare`.
 
-The setting belongs to the grid, as in `Grid.new(100, cells, :area)`. `cuts` takes a result and
-returns the rows of that command, and the result's `parts` has every cell's split. `compare` fails
-with `different_cells` if the years' `cut_cells` differ.
+`cut_cells` and `least_share_percent` belong to the grid, as in `Grid.new(100, cells, :area, 5)`.
+Passing a least share above 0 with `:midpoint` is the caller's mistake, and panics, while `parse`
+fails with an `InputError`. `cuts` takes a result and returns the rows of that command, and the
+result's `parts` has every cell's split. `compare` fails with `different_cells` if the years differ in
+either setting.
 
 ```stet
 import census/urban_rural {
@@ -200,8 +214,11 @@ its lists of cells and villages, and they end at the values that it returns.
   population, and a village's residents are the sum of its parts.
 - By midpoint, that village is the only one that was found to cover their cell. Finding the cells
   inside a boundary is only tested.
-- By area, each part is less than one resident from its exact proportion of the shares that were
-  measured. Measuring them, the limit on overlaps, and who gets those left over are only tested.
+- By area, a sliver gets nobody, and each part is less than one resident from its exact proportion of
+  the other shares that were measured. In a cell that has only slivers, that's of them all. Measuring
+  the shares, the limit on overlaps, and who gets those left over are only tested.
+- Given its shares, a cell that has no sliver is split the same way whatever `least_share_percent` is,
+  and at 0 no share is left out. That the setting changes nothing else is only tested.
 - No village has an empty boundary. Telling an empty one from a thin one is only tested.
 - A village's connected count is just its parts of the cells inside a settlement, so it's never
   more than its residents.
@@ -226,8 +243,8 @@ its lists of cells and villages, and they end at the values that it returns.
 
 **Two years**
 - Each village of either year is reported, starting and ending with its own years' labels and counts.
-- Both years have the same `cut_cells`, and all that follows holds for either. By area, it takes the
-  township's share of each cell as it was measured.
+- Both years have the same `cut_cells` and `least_share_percent`, and all that follows holds whatever
+  they are. By area, it takes the township's share of each cell as it was measured.
 - The earlier settings name each kind of gap that the later grid uses and the later settings name.
   Which kind a refusal names is only tested.
 - If the grid is the same, no change is put down to growth, however the villages are redrawn. That
@@ -239,13 +256,14 @@ its lists of cells and villages, and they end at the values that it returns.
   list, even one that was gained or given up. Such a cell keeps its earlier residents.
 
 ## What's only tested
-Random townships are compared with a plain model. They vary in cell size, position, `cut_cells` and
-every threshold, and their villages have slanted edges, holes and separate parts.
+Random townships are compared with a plain model. They vary in cell size, position, `cut_cells`,
+`least_share_percent` and every threshold, and their villages have slanted edges, holes and separate
+parts.
 
 - That valid input is accepted, that each cell's village and every center are found, that chains are
   the shortest, and that labels and reasons follow the table.
 - The shares and overlaps, which are compared with a visit to every square, and the rows of `cuts`.
-- That both settings give the same tables if every boundary runs along cell edges.
+- That midpoint and area give the same tables if every boundary runs along cell edges.
 - Years in which land is gained or given up while the grid changes too, or is listed in only one of
   them. So are the steps for work and thresholds, and the list of causes that's made from the steps.
 - That the order of the files' rows, columns, features and keys, of a boundary's points, or of the
