@@ -202,8 +202,11 @@ fn main() {
 ```
 
 ## What's proved
-These hold whenever the library accepts its input and returns an answer. All but the first start from
-its lists of cells and villages, and they end at the values that it returns.
+These hold whenever the library accepts its input and returns an answer. Apart from the rule under
+Input, they don't cover reading the files or printing the reports.
+
+Measuring the map is only tested: which cells a boundary holds, each village's and the township's
+share of a cell, and the limit on overlaps. The rules below take those as they were measured.
 
 **Input**
 - A grid of two or more cells that was read from its files lines up at no size above `cell_size`, so
@@ -212,13 +215,13 @@ its lists of cells and villages, and they end at the values that it returns.
 **Counts**
 - Every resident of the grid is counted in exactly one village: a cell's parts add up to its
   population, and a village's residents are the sum of its parts.
-- By midpoint, that village is the only one that was found to cover their cell. Finding the cells
-  inside a boundary is only tested.
-- By area, a sliver gets nobody, and each part is less than one resident from its exact proportion of
-  the other shares that were measured. In a cell that has only slivers, that's of them all. Measuring
-  the shares, the limit on overlaps, and who gets those left over are only tested.
-- Given its shares, a cell that has no sliver is split the same way whatever `least_share_percent` is,
-  and at 0 no share is left out. That the setting changes nothing else is only tested.
+- By midpoint, a cell's residents all go to the one village that holds its midpoint.
+- By area, a sliver gets nobody, unless its cell has only slivers. Then they split its residents, so
+  a sliver can still decide a label.
+- By area, each part is less than one resident from its exact proportion among the shares that split
+  the cell. Who gets those left over, and that no village gets two parts of a cell, are only tested.
+- `least_share_percent` never changes the split of a cell that has no sliver, and at 0 no share is a
+  sliver. That the setting changes nothing else is only tested.
 - No village has an empty boundary. Telling an empty one from a thin one is only tested.
 - A village's connected count is just its parts of the cells inside a settlement, so it's never
   more than its residents.
@@ -234,26 +237,27 @@ its lists of cells and villages, and they end at the values that it returns.
   within their widths.
 - A chain passes a marked cell that has no residents only by bridging it in that way. It never
   passes an unmarked cell that has no residents and no building.
-- The rule that gives a label makes an empty village rural, and one with nobody connected rural
-  unless it's standalone. With the same residents, having more of them connected or fewer farming
-  never lowers a label. That the rule is given each village's own farm share is only tested.
+- An empty village is rural. One with nobody connected is rural unless it's standalone. With the
+  same residents, having more of them connected or fewer farming never lowers a label. That's proved
+  of the labeling rule. That it's given each village's own counts and farm share is only tested.
 - The share that's worked out for `explain` meets just the thresholds that the true share meets.
 - Cells or villages that are given in another order make an identical grid or list of villages, which
   is all that labeling and comparing see of them.
 
 **Two years**
 - Each village of either year is reported, starting and ending with its own years' labels and counts.
-- Both years have the same `cut_cells` and `least_share_percent`, and all that follows holds whatever
-  they are. By area, it takes the township's share of each cell as it was measured.
-- The earlier settings name each kind of gap that the later grid uses and the later settings name.
-  Which kind a refusal names is only tested.
+- Years are compared only if they have the same `cut_cells` and `least_share_percent`.
+- A comparison is refused if the later grid uses a kind of gap that only the later settings name.
+  Which kind the refusal names is only tested.
 - If the grid is the same, no change is put down to growth, however the villages are redrawn. That
-  still holds if the grids differ only in the residents of land that was gained or given up.
+  still holds if the grids differ only in the residents of cells that were gained or given up. By
+  area, a small shift of the township's edge doesn't count as that (see Limits).
 - If the villages' ids and boundaries are the same, no change is put down to boundaries.
-- If both change, but the township gains and gives up no listed cell, growth is exactly what the later
-  grid would have done alone.
-- The grid that is made for measuring growth has the later building on every cell that both years
-  list, even one that was gained or given up. Such a cell keeps its earlier residents.
+- If the grid and the boundaries both change, but the township gains and gives up no listed cell,
+  growth is exactly what the later grid would have done alone.
+- The grid that is made for measuring growth has the later year's building on every cell that both
+  years list. It has their later residents too, but the earlier ones where a cell was gained or given
+  up. The causes that are then reported for such a year are only tested.
 
 ## What's only tested
 Random townships are compared with a plain model. They vary in cell size, position, `cut_cells`,
