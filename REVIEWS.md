@@ -50,3 +50,44 @@ the most serious come first. Cells are 100 m, and years go by area.
    beyond it, though its width is 0. `explain` doesn't say that the chain crosses a motorway.
 8. **A merger can lower a label by "work"** (decision 5). A town with a farm share of 5% takes in a
    village with 80%, for 40% in all. It's reported as `work: urban > fringe`.
+
+## 2027-01-08, at ae9b553
+**No bug found.** This review looked where the one above didn't.
+
+### What was tried
+- 17,910 runs of `explain` on 4,000 random years, against a new model of centers and links: the
+  counts, the printed share, the center, and each link with its widths. Also `totals`, and
+  `compare --totals` against the villages' rows on 2,000 pairs. Every answer agreed.
+- The command as it was before the ticket (c782cb5), on 1,328 pairs of years with no
+  `least_share_percent`. All five commands printed the same.
+- The command line: odd folder names, `-`, a closed output, a named pipe, one year inside another, and
+  the output of `classify` used as farm_shares.csv. Also long ids, and numbers spelled in other ways.
+- A chain of half a million links (1 s), 10,000 villages tied in one cell, and boundaries made of
+  250,000 separate squares. The slowest was 31 s, to compare a million scattered 1 m cells by area.
+
+### For the owner to decide
+These add to the eight above. All were seen, each exits with 0 and no warning, and the most serious
+come first.
+
+9. **Leaving out a river's cells cuts off the villages beyond it.** README.md says that empty land can
+   be left out, and only NOTES.md says that unlisted land is never bridged. Drop the six river rows of
+   sample/2025, which have no residents and no building, and Eastbank falls from urban to rural, and
+   Willow Ford and Millbrook from fringe to rural. `compare` puts all three down to growth.
+10. **By area, a village whose shape is wrong can lose everyone to its neighbor.** In a 500 m cell of
+    1,000 residents, a 300 m square hamlet fills a hole in the town. It gets 360 and is urban. It gets
+    nobody and is rural if its boundary alone is in longitude and latitude, if its ring is listed twice,
+    or if it has collapsed to a bent line with no area. A straight line is refused, and by midpoint so
+    were the other three. Should a village that has no share of any listed cell be refused?
+11. **Shares written as fractions are taken as percentages.** With 0.9 for 90 throughout the sample's
+    grid, there's no center, and three villages fall to rural. No report says that no center was found.
+    With 0.42 for 42 throughout its farm shares, Millbrook rises from fringe to urban.
+12. **A permitted width below `cell_size` permits nothing** (decision 10). With 500 m cells and
+    `"river": 200`, a village that is one river cell from the center is rural, however narrow the
+    river. At 500 it's urban. The settings are accepted, though that width can never apply.
+13. **A street that runs diagonally isn't linked,** since corners don't count. Three built-up cells of
+    100 residents each are urban in a row from the center, and rural on a diagonal from it. Only
+    NOTES.md gives this outright.
+14. **A farm_shares.csv that is cut short in its last number is accepted,** much as in 4. If the sample's
+    ends in `104,4` for `104,42`, Millbrook rises from fringe to urban.
+15. **By area, a grid whose x and y are midpoints, and not corners, is accepted.** In the sample,
+    Eastbank goes from 200 residents to 310, and Millbrook from 80 to 40. By midpoint it was refused.
