@@ -557,3 +557,43 @@ test "slivers count toward an overlap" with scenarios {
       == complains(1, "year: villages 1 and 3 both cover the cell at (100, 0)")
   })
 }
+
+// Market Town is a center on the first two cells of a row, and Eastbank reaches as far as `east`.
+fn market_town(rows: [Text], east: Int = 400) -> Texts {
+  boundaries =
+    riverside.boundaries([("Market Town", [0, 0, 200, 100]), ("Eastbank", [200, 0, east, 100])])
+  Texts { ..riverside.year(), grid: riverside.grid(rows), boundaries }
+}
+
+const banks: List<Text> = ["0,0,1000,90,", "100,0,1000,90,", "300,0,150,60,"]
+const river: List<Text> = ["200,0,0,0,river"]
+
+fn unlisted_gap_refusal(corner: Str, kind: Str) -> CommandResult {
+  complains(
+    1,
+    "the later grid leaves out the cell at {corner}, which the earlier grid marks as \"{kind}\". "
+      + "List it, with a blank gap if the gap is gone",
+  )
+}
+
+test "compare refuses a later grid that leaves out a river" with scenarios {
+  scenarios.run(main, autostart: false, () => {
+    write_year("earlier", market_town(banks + river))
+    write_year("later", market_town(banks))
+    expect run_command("compare earlier later{each("", " --totals")}")
+      == unlisted_gap_refusal("(200, 0)", "river")
+  })
+}
+
+test "a gap that is gone is listed as blank, and one that is given up may be left out"
+    with scenarios {
+  scenarios.run(main, autostart: false, () => {
+    write_year("earlier", market_town(banks + river + ["400,0,0,0,river"], 500))
+    write_year("later", market_town(banks + ["200,0,0,0,"]))
+    expect run_command("compare earlier later") == prints("""
+      id,name,earlier_label,later_label,causes,earlier_residents,by_growth,by_boundaries,later_residents
+      1,Market Town,urban,urban,,2000,0,0,2000
+      2,Eastbank,urban,rural,growth: urban > rural,150,0,0,150
+      """)
+  })
+}
