@@ -83,6 +83,19 @@ pub spec fn changes_hands(a: [Village], b: [Village], grid: Grid, at: Int) -> Bo
   (before == 0) != (after == 0) or (after - before).abs() * 100 > 10 * (100 * 100)
 }
 
+// Whether the earlier grid's cell `at` is a gap that the later grid leaves out, though the township
+// doesn't give it up.
+spec fn is_lost_gap(earlier: Census, later: Census, at: Int) -> Bool {
+  before = earlier.settlements.grid
+  cell = before.cells.get(at) else return false
+  (a, b) = (earlier.villages.all, later.villages.all)
+  is_given_up = changes_hands(a, b, before, at)
+    and villages.township_share(b, before, at) < villages.township_share(a, before, at)
+  cell.gap is not none
+    and not is_given_up
+    and not any listed in later.settlements.grid.cells { listed.corner == cell.corner }
+}
+
 spec fn has_no_growth(earlier: Census, later: Census) -> Bool {
   differ_only_by_transfers(
     earlier.settlements.grid, later.settlements.grid, earlier.villages.all, later.villages.all,

@@ -84,6 +84,11 @@ pub fn compare(earlier: Census, later: Census) -> List<History> {
     }
   }
 
+  // No gap vanishes just because the later grid doesn't list it.
+  claim if succeeds {
+    every at in 0..earlier.settlements.grid.cells.size { not is_lost_gap(earlier, later, at) }
+  }
+
   // A change of method would be blamed on something else.
   claim if succeeds {
     earlier.settlements.grid.cut_cells == later.settlements.grid.cut_cells

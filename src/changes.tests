@@ -354,6 +354,18 @@ test "when everything changes at once, each stage matches the model" (seed: u64)
   }
 }
 
+test "a comparison is refused just if it would lose a gap" (seed: u64) {
+  var rng = random.new(seed)
+  earlier = surveyed(random_township_with_margin(edit rng, each(CutCells.all)), rng.chance(0.3))
+  drawn = surveyed(earlier.a_year_later(edit rng), rng.chance(0.5))
+  later = drawn.with_bare(drawn.lost_gaps(earlier).filter(_ => rng.chance(0.7)))
+  if later.lost_gaps(earlier).is_empty() {
+    _ = compared_townships(earlier, later, edit rng)
+  } else {
+    expect compared_townships(earlier, later, edit rng) fails Incomparable.different_cells
+  }
+}
+
 // A wrong cell seldom moves a label, so this looks at the cells themselves.
 test "growth is measured on the cells that the model gives" (seed: u64) {
   var rng = random.new(seed)

@@ -77,6 +77,22 @@ pub fn Township.a_year_later(self, edit rng: Rng) -> Township {
   Township { ..later, rules: random_rules(edit rng, @cell_size) }
 }
 
+// Returns the earlier year's gaps that this one leaves out and doesn't give up, in the grid's
+// order.
+pub fn Township.lost_gaps(self, earlier: Township) -> List<Plot> {
+  earlier.plots.filter(plot => {
+    plot.gap != ""
+      and @plot_at(plot.column, plot.row) is none
+      and not earlier.gains_from(self, plot.column, plot.row)
+  })
+}
+
+// Lists those plots' land as bare.
+pub fn Township.with_bare(self, unlisted: [Plot]) -> Township {
+  bare = unlisted.map(plot => Plot { ..plot, people: 0, built_up: 0, gap: "" })
+  Township { ..self, plots: (@plots + bare).sorted_by(plot => plot.index()) }
+}
+
 // Lists the land that was left out, as bare.
 pub fn Township.fully_listed(self) -> Township {
   plots = List.filled_by(side * side, at => {
