@@ -60,3 +60,4 @@ The rest:
 - By area, if a gained cell is left out of the later grid, its clearing is "growth" and the loss of its residents is "boundaries", just as if it were listed with zeros.
 - Two years can't be compared if their `cut_cells` or `least_share_percent` differ, if their cells differ in size or don't line up, or if the earlier boundaries overlap on a cell that the later grid adds. If both settings differ, the command names both.
 - A comparison that is refused for several new kinds of gap names the first, in the order of text. A kind is used if any cell of the later grid is marked with it, even an inhabited one.
+- A comparison that is refused for several gaps that are left out names the first from south to north, then west to east. Any marked cell counts, even one that is inhabited, is of a forbidden kind, or is outside the township in both years.

@@ -36,7 +36,7 @@ longitude and latitude. Every share is a percentage from 0 to 100, with up to si
 
 | File | What it holds |
 |-|-|
-| grid.csv | `x,y,population,built_up_percent,gap`. x and y are a cell's south-west corner, in whole meters. `gap` is blank, or a kind of gap such as `river`. Empty land can be left out. |
+| grid.csv | `x,y,population,built_up_percent,gap`. x and y are a cell's south-west corner, in whole meters. `gap` is blank, or a kind of gap such as `river`. Empty land can be left out, but gaps must be listed, since unlisted land is never bridged. |
 | boundaries.geojson | A Polygon or MultiPolygon feature for each village, with the properties `id` and `name`. |
 | farm_shares.csv | `id,farm_percent`, with a row for each village. |
 | settings.json | `cell_size` in meters, `cut_cells` if it isn't `"midpoint"`, `least_share_percent` if it isn't 0, and the `thresholds` that are named below. The sample's aren't official. |
@@ -129,9 +129,14 @@ it to the earlier settings, with 0 if it wasn't permitted then. If it was only r
 width that its old name had, or the renaming will count as growth. Renaming only part of a gap can
 count as growth too, since each kind is bridged within its own width.
 
+It's also refused if the earlier grid marks a cell as a gap and the later grid leaves it out, unless
+the township gives up that cell. List it, with a blank `gap` if the gap is gone.
+
 NOTES.md has the finer rules.
 
 ## Limits
+- A gap that a single year, or only the earlier year, leaves out can't be noticed. It cuts off the
+  villages beyond it, and listing it in the later year then counts as **growth**.
 - By midpoint, a village that is smaller than a cell may get nobody, and is then rural.
 - By area, residents are assumed to be evenly spread over a cell. A cell on the township's edge must
   count only the township's residents, since all of them are shared out.
@@ -161,7 +166,8 @@ too small. Pass the survey to `classify`, and pass two results to `compare`.
 Passing a least share above 0 with `:midpoint` is the caller's mistake, and panics, while `parse`
 fails with an `InputError`. `cuts` takes a result and returns the rows of that command, and the
 result's `parts` has every cell's split. `compare` fails with `different_cells` if the years differ in
-either setting.
+either setting, or if the later one leaves out a gap. `explain_refusal` takes that failure and the two
+results, and names the setting, or the cell and its kind.
 
 ```stet
 import census/urban_rural {
@@ -249,6 +255,8 @@ share of a cell, and the limit on overlaps. The rules below take those as they w
 - Years are compared only if they have the same `cut_cells` and `least_share_percent`.
 - A comparison is refused if the later grid uses a kind of gap that only the later settings name.
   Which kind the refusal names is only tested.
+- A comparison is refused if the later grid leaves out a gap of the earlier one that the township
+  doesn't give up. Which cell the refusal names is only tested.
 - If the grid is the same, no change is put down to growth, however the villages are redrawn. That
   still holds if the grids differ only in the residents of cells that were gained or given up. By
   area, a small shift of the township's edge doesn't count as that (see Limits).

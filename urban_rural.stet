@@ -89,3 +89,8 @@ pub fn cuts(classified: Census) -> List<Cut> { cut_list.list(classified) }
 pub fn compare(earlier: Census, later: Census) -> List<History> fails Incomparable {
   changes.compare(earlier, later)
 }
+
+// Says why `compare` refused these years, and names the setting or the cell to mend.
+pub fn explain_refusal(failure: Incomparable, earlier: Census, later: Census) -> Text {
+  changes.explain_refusal(failure, earlier, later)
+}

@@ -7,6 +7,7 @@ import ./division { Part, Unclaimed }
 import ./grid { Cell, Grid }
 import ./labels { Label }
 import ./shares { Squares }
+import ./units { Position }
 import ./villages { Village, VillageError, Villages }
 
 // The causes, in the order in which they're brought in. Growth is any change in the grid, and
@@ -41,8 +42,8 @@ pub fn class_residents(histories: [History], label: Label, stage: fn(History) ->
   })
 }
 
-// `different_cells` covers `cut_cells` and `least_share_percent` too, since a new case would break
-// a caller's `match`.
+// `different_cells` covers `cut_cells`, `least_share_percent` and a gap that's left out too, since
+// a new case would break a caller's `match`. `explain_refusal` says which it was.
 pub type Incomparable = different_cells | new_gap(Text) | earlier_overlap(VillageError)
 
 pub Incomparable is Shown {
@@ -50,13 +51,22 @@ pub Incomparable is Shown {
     match self {
       :different_cells =>
         "the two grids' cells differ in size, or don't line up, or the years' cut_cells differ, "
-          + "or their least_share_percent does"
+          + "or their least_share_percent does, or the later grid leaves out a gap"
       :new_gap(kind) =>
         "the later grid uses the gap \"{kind}\", which only the later settings name. "
           + "Add it to gap_meters in the earlier settings, with 0 if it wasn't permitted then"
       :earlier_overlap(overlap) => "on the earlier boundaries, {overlap}"
     }
   }
+}
+
+// Says why `compare` refused these years, and names the setting or the cell to mend.
+pub fn explain_refusal(failure: Incomparable, earlier: Census, later: Census) -> Text {
+  if failure is not :different_cells { return "{failure}" }
+  if earlier.settlements.grid.mismatch(later.settlements.grid) is some(reason) { return reason }
+  (corner, kind) = first_lost_gap(earlier, later) else return "{failure}"
+  "the later grid leaves out the cell at {corner}, which the earlier grid marks as \"{kind}\". "
+    + "List it, with a blank gap if the gap is gone"
 }
 
 // Returns a history for each village of either year, in the order of their ids.
@@ -107,6 +117,9 @@ pub fn compare(earlier: Census, later: Census) -> List<History> {
   redrawn =
     reclassify(Survey { grid: later.settlements.grid, villages: later.villages, thresholds })
 
+  // This comes last, since each of the other refusals goes before it.
+  if first_lost_gap(earlier, later) is not none { fail Incomparable.different_cells }
+
   // A village that is in both years goes by its later name.
   names = Map.of(earlier.villages.all + later.villages.all, village => (village.id, village.name))
   names.entry_list().sorted_by(entry => entry.key[..]).map(entry => {
@@ -132,6 +145,33 @@ fn first_new_gap(earlier: Census, later: Census) -> Text? {
       if cell.gap is some(kind) and after.has(kind) and not before.has(kind) { kind } else { none }
     })
     .min()
+}
+
+// Returns the corner and the kind of the first gap, in the grid's order, that the later grid leaves
+// out and the township doesn't give up. Unlisted land is never bridged, so it would read as
+// decline.
+fn first_lost_gap(earlier: Census, later: Census) -> (Position, Text)? {
+  claim (result is none)
+    == every at in 0..earlier.settlements.grid.cells.size { not is_lost_gap(earlier, later, at) }
+
+  before = earlier.settlements.grid
+  after = later.settlements.grid
+
+  // Measuring the township is slow, and most years leave no gap out.
+  if not before.cells.any(cell => is_unlisted_gap(cell, after)) { return none }
+
+  land = transfers(earlier.township_shares(), later.villages.township_shares(before))
+  for at, cell in before.cells {
+    if cell.gap is some(kind) and is_unlisted_gap(cell, after) and land[at] != :given_up {
+      return (cell.corner, kind)
+    }
+  }
+
+  none
+}
+
+fn is_unlisted_gap(cell: Cell, other: Grid) -> Bool {
+  cell.gap is not none and other.find(cell.corner.x, cell.corner.y) is none
 }
 
 type Transfer = gained | given_up

@@ -187,6 +187,36 @@ test "growth is counted in a cell that had only a sliver, and nobody in it" {
   expect summary(earlier, later) == ["a 10 0 "]
 }
 
+test "by area, a gap may be left out only if the township gives up its cell" {
+  expect summary(reaching(150, ".~"), reaching(each(100, 139), ". ")) == ["a 0 0 "]
+  expect compared(
+    reaching(150, ".~"),
+    reaching(each(140, 150, 200), ". "),
+  ) fails Incomparable.different_cells
+}
+
+test "a gap can't be left out if it's inhabited, or outside the township in both years" {
+  var earlier = with_corridor_outside("CC~##"), cells = sketch_cells(["CC-##"])
+  expect compared(earlier, with_corridor_outside("CC ##")) fails Incomparable.different_cells
+
+  cells[4].gap = "railway"
+  earlier.grid = Grid.new(100, cells)
+  expect compared(earlier, with_corridor_outside("CC-# ")) fails Incomparable.different_cells
+}
+
+test "a gap that only the earlier year leaves out isn't noticed" {
+  expect summary(split_at(3, "CC ###"), split_at(3, "CC~###")) == ["a 0 0 ", "b 0 0 growth"]
+}
+
+test "an overlap or a new kind of gap is refused before a gap that is left out" {
+  overlapping = survey(["CC~"], [strip("a", 0, 4), strip("b", 3, 6)])
+  expect compared(overlapping, split_at(3, "CC #")) fails Incomparable.earlier_overlap(_)
+
+  var later = split_at(3, "CC ^")
+  later.thresholds.gap_meters["ridge"] = 0
+  expect compared(split_at(3, "CC~#"), later) fails Incomparable.new_gap("ridge")
+}
+
 test "a renamed village goes by its later name" {
   later = survey([], [Village { ..strip("a", 0, 1), name: "New" }])
   expect compared(survey([], [strip("a", 0, 1)]), later).map(history => history.name) == ["New"]
@@ -217,7 +247,7 @@ test "when one input changes, nothing else is blamed" (seed: u64, changed: Cause
     :thresholds => later.rules = random_rules(edit rng, earlier.cell_size)
   }
 
-  for history in compared(earlier.survey(edit rng), later.survey(edit rng)) {
+  for history in compared_townships(earlier, later.comparable_with(earlier), edit rng) {
     for cause in Cause.all {
       if cause != changed { expect history.before(cause) == history.after(cause) }
     }
@@ -274,7 +304,7 @@ test "growth is what would have happened on the earlier boundaries" (seed: u64) 
     cut_cells: earlier.cut_cells,
     least_share: earlier.least_share,
     origin: earlier.origin,
-  }
+  }.comparable_with(earlier)
 
   only_grown = census.classify(Township { ..earlier, plots: later.plots }.survey(edit rng))
   histories = compared(earlier.survey(edit rng), later.survey(edit rng))
@@ -311,7 +341,7 @@ test "no merger, split or transfer of land is growth by itself" (seed: u64, is_c
 test "no growth, inside the township or outside it, is blamed on boundaries" (seed: u64) {
   var rng = random.new(seed)
   earlier = random_township_with_margin(edit rng, each(CutCells.all))
-  later = surveyed(earlier.rebuilt(edit rng), rng.chance(0.5))
+  later = surveyed(earlier.rebuilt(edit rng), rng.chance(0.5)).comparable_with(earlier)
   for history in compared_townships(earlier, later, edit rng) {
     expect history.before(:boundaries) == history.after(:boundaries)
   }
@@ -344,7 +374,7 @@ fn standing_in(outcomes: Map<Text, model.Outcome>, id: Str) -> Standing? {
 test "when everything changes at once, each stage matches the model" (seed: u64) {
   var rng = random.new(seed)
   earlier = surveyed(random_township_with_margin(edit rng, each(CutCells.all)), rng.chance(0.3))
-  later = surveyed(earlier.a_year_later(edit rng), rng.chance(0.3))
+  later = surveyed(earlier.a_year_later(edit rng), rng.chance(0.3)).comparable_with(earlier)
   expected = model.stages(earlier, later).map(model.outcomes)
   histories = compared_townships(earlier, later, edit rng)
   expect histories.map(history => history.id)
@@ -359,11 +389,16 @@ test "a comparison is refused just if it would lose a gap" (seed: u64) {
   earlier = surveyed(random_township_with_margin(edit rng, each(CutCells.all)), rng.chance(0.3))
   drawn = surveyed(earlier.a_year_later(edit rng), rng.chance(0.5))
   later = drawn.with_bare(drawn.lost_gaps(earlier).filter(_ => rng.chance(0.7)))
-  if later.lost_gaps(earlier).is_empty() {
-    _ = compared_townships(earlier, later, edit rng)
-  } else {
-    expect compared_townships(earlier, later, edit rng) fails Incomparable.different_cells
+  first = census.classify(earlier.survey(edit rng))
+  second = census.classify(later.survey(edit rng))
+  lost = later.lost_gaps(earlier).min_by(plot => (plot.row, plot.column)) else {
+    _ = compare(first, second)
+    return
   }
+
+  expect compare(first, second) fails Incomparable.different_cells
+  expect explain_refusal(:different_cells, first, second)
+    .contains("at {earlier.corner(lost)}, which the earlier grid marks as \"{lost.gap}\".")
 }
 
 // A wrong cell seldom moves a label, so this looks at the cells themselves.

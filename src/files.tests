@@ -118,7 +118,7 @@ fn reports(earlier: Census, later: Census) -> List<Text> {
 test "the order of the files' rows, columns, features and keys changes no report" (seed: u64) {
   var rng = random.new(seed)
   earlier = random_township_with_margin(edit rng, each(CutCells.all))
-  later = earlier.a_year_later(edit rng)
+  later = earlier.a_year_later(edit rng).comparable_with(earlier)
   first = reports(classify_files(earlier, edit rng), classify_files(later, edit rng))
   second = reports(classify_files(earlier, edit rng), classify_files(later, edit rng))
   expect first == second
@@ -134,7 +134,7 @@ fn uncut_reports(seed: u64, cut_cells: CutCells) -> List<Text> {
   earlier = random_township_with_margin(edit rng)
   drawn = random_least_share(edit rng)
   least_share: LeastShare = if cut_cells is :area { drawn } else { 0 }
-  years = [earlier, earlier.a_year_later(edit rng)][..].map(year => {
+  years = [earlier, earlier.a_year_later(edit rng).comparable_with(earlier)][..].map(year => {
     uncut = Township { ..year, parcels: along_cell_edges(year.parcels) }.without_outsiders()
     classify_files(Township { ..uncut, cut_cells, least_share }, edit rng)
   })
@@ -213,7 +213,7 @@ fn change_row(id: Str, stages: [Map<Text, Outcome>]) -> Text {
 test "a comparison's tables match the model" (seed: u64) {
   var rng = random.new(seed)
   earlier = random_township_with_margin(edit rng, each(CutCells.all))
-  later = earlier.a_year_later(edit rng)
+  later = earlier.a_year_later(edit rng).comparable_with(earlier)
   histories = changes.compare(classify_files(earlier, edit rng), classify_files(later, edit rng))
   stages = model.stages(earlier, later).map(model.outcomes)
   ids = Set.of(earlier.farms.keys() + later.farms.keys()).keys().sorted()

@@ -51,12 +51,10 @@ fn explain(classified: Census, id: Str) -> Text {
 }
 
 fn compare(earlier: Census, later: Census, options: Compare) -> Text {
-  // The library has one failure for all such grids, and this says which setting to mend.
-  if earlier.settlements.grid.mismatch(later.settlements.grid) is some(reason) {
-    fail Failure.refused(reason)
+  histories = changes.compare(earlier, later) catch e {
+    fail Failure.refused(changes.explain_refusal(e, earlier, later))
   }
 
-  histories = changes.compare(earlier, later) catch e { fail Failure.refused("{e}") }
   if options.totals { tables.class_changes(histories) } else { tables.village_changes(histories) }
 }
 

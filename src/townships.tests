@@ -93,6 +93,11 @@ pub fn Township.with_bare(self, unlisted: [Plot]) -> Township {
   Township { ..self, plots: (@plots + bare).sorted_by(plot => plot.index()) }
 }
 
+// Lists the lost gaps as bare, since the years can't be compared otherwise.
+pub fn Township.comparable_with(self, earlier: Township) -> Township {
+  @with_bare(@lost_gaps(earlier))
+}
+
 // Lists the land that was left out, as bare.
 pub fn Township.fully_listed(self) -> Township {
   plots = List.filled_by(side * side, at => {
