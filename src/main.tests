@@ -597,3 +597,34 @@ test "a gap that is gone is listed as blank, and one that is given up may be lef
       """)
   })
 }
+
+fn fractions_warning(file: Str, values: Str) -> Text {
+  "villages: warning: {file}: the {values} values look like fractions, since none is above 1. "
+    + "Write 90 for 90%\n"
+}
+
+test "built-up shares that look like fractions get a warning" with scenarios {
+  scenarios.run(main, autostart: false, () => {
+    year = market_town(["0,0,1000,1,", "100,0,1000,0.9,", "200,0,0,0,river", "300,0,150,0.6,"])
+    table = prints("""
+      id,name,label,reason,residents,connected,farm_percent
+      1,Market Town,rural,not_connected,2000,0,5
+      2,Eastbank,rural,not_connected,150,0,20
+      """)
+    expect run_on(year, "classify year")
+      == CommandResult { ..table, stderr: fractions_warning("year/grid.csv", "built_up_percent") }
+  })
+}
+
+test "farm shares that look like fractions get a warning" with scenarios {
+  scenarios.run(main, autostart: false, () => {
+    year = Texts { ..market_town(banks + river), farm_shares: "id,farm_percent\n1,0.05\n2,0.42\n" }
+    table = prints("""
+      id,name,label,reason,residents,connected,farm_percent
+      1,Market Town,urban,connected,2000,2000,0.05
+      2,Eastbank,urban,connected,150,150,0.42
+      """)
+    stderr = fractions_warning("year/farm_shares.csv", "farm_percent")
+    expect run_on(year, "classify year") == CommandResult { ..table, stderr }
+  })
+}
