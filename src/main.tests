@@ -1,8 +1,10 @@
 // These tests run the real main on a simulated machine.
+import random { Rng }
 import server/scenarios { CommandResult, run_command, start_command, write_file }
 import ./cut_years { across, drawn, rectangle, with_least_share, with_stray_boundary }
 import ./riverside
 import ./sample
+import ./units { Percent }
 
 fn write_year(year: Str, texts: Texts) {
   write_file("{year}/settings.json", texts.settings)
@@ -626,5 +628,67 @@ test "farm shares that look like fractions get a warning" with scenarios {
       """)
     stderr = fractions_warning("year/farm_shares.csv", "farm_percent")
     expect run_on(year, "classify year") == CommandResult { ..table, stderr }
+  })
+}
+
+// About half of these groups have no value above 1, and most of the rest have just one.
+fn random_percents(edit rng: Rng, count: Size) -> List<Percent> {
+  choices: List<Percent> = [0, 0.000001, 0.9, 1, 1.000001, 90]
+  small = rng.between(1, 4)
+  List.filled_by(count, _ => {
+    choices[if rng.below(2 * count) == 0 { rng.between(4, 5) } else { rng.below(small) }]
+  })
+}
+
+// Writes a year that may well have slips, and returns it with the warnings that it should get.
+fn write_doubtful_year(folder: Str, edit rng: Rng) -> (Census, Text) {
+  built_up = random_percents(edit rng, 4)
+  farms = random_percents(edit rng, 2)
+  limits = random_percents(edit rng, 5)
+  year = Texts {
+    ..market_town(List.filled_by(4, at => "{at * 100},0,1000,{built_up[at]},")),
+    farm_shares: "id,farm_percent\n1,{farms[0]}\n2,{farms[1]}\n",
+    settings: """
+      \{"cell_size": 100, "thresholds": \{
+        "gap_meters": \{}, "center_density": 30000, "center_population": 1500,
+        "urban_percent": {max(limits[0], limits[1])}, "fringe_percent": {min(limits[0], limits[1])},
+        "built_up_percent": {limits[2]}, "urban_farm_percent": {limits[3]},
+        "standalone_population": 5000, "standalone_farm_percent": {limits[4]}
+      }}
+      """,
+  }
+
+  var expected = ""
+  for (file, name, values) in [
+    ("grid.csv", "built_up_percent", built_up),
+    ("farm_shares.csv", "farm_percent", farms),
+    ("settings.json", "percentage thresholds'", limits),
+  ] {
+    if values.any(value => value > 0) and values.all(value => value <= 1) {
+      expected.add(fractions_warning("{folder}/{file}", name))
+    }
+  }
+
+  write_year(folder, year)
+  (census.classify(input.parse(year)), expected)
+}
+
+test "every command warns of just its years' slips, and prints the same table" (seed: u64)
+    with scenarios {
+  scenarios.run(main, autostart: false, () => {
+    var rng = random.new(seed)
+    (earlier, first) = write_doubtful_year("earlier", edit rng)
+    (later, second) = write_doubtful_year("later", edit rng)
+    histories = changes.compare(earlier, later)
+    for (command, stdout, stderr) in [
+      ("classify earlier", tables.village_labels(earlier), first),
+      ("totals later", tables.class_totals(later), second),
+      ("explain earlier 2", explanation.explain(earlier, 1), first),
+      ("cuts later", tables.cut_cells(later), second),
+      ("compare earlier later", tables.village_changes(histories), first + second),
+      ("compare earlier later --totals", tables.class_changes(histories), first + second),
+    ] {
+      expect run_command(command) == CommandResult { stdout, stderr }
+    }
   })
 }
