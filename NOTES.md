@@ -18,6 +18,7 @@
 12. Under either setting, an unchanged grid shows no growth, and unchanged boundaries show no change by boundaries.
 13. With `least_share_percent` at 0 or left out, no share is a sliver, and every answer is what it was before there was such a setting.
 14. `least_share_percent` never changes the split of a cell that has no sliver.
+15. A warning never changes a table or an exit code.
 
 ## Other rules
 The owner has decided these, which keep the numbers that they had as questions. README.md gives their limits.
@@ -61,3 +62,4 @@ The rest:
 - Two years can't be compared if their `cut_cells` or `least_share_percent` differ, if their cells differ in size or don't line up, or if the earlier boundaries overlap on a cell that the later grid adds. If both settings differ, the command names both.
 - A comparison that is refused for several new kinds of gap names the first, in the order of text. A kind is used if any cell of the later grid is marked with it, even an inhabited one.
 - A comparison that is refused for several gaps that are left out names the first from south to north, then west to east. Any marked cell counts, even one that is inhabited, is of a forbidden kind, or is outside the township in both years.
+- A command that is refused prints its refusal alone, with no warnings. A warning that can't be written is dropped.

@@ -47,6 +47,15 @@ A grid of two or more cells is refused if they would all line up at a size above
 is when every distance between their corners is a multiple of that size. This may refuse a tiny,
 sparse grid that is right. Listing one empty cell beside another cures it.
 
+## Warnings
+Some input looks like a slip, but may be true. A command that accepts it prints a line on standard
+error for each of these, with the year's folder. They come in this order, the earlier year's first,
+and never change a table or an exit code.
+
+- **Values that look like fractions,** such as 0.9 for 90, because a group's largest is above 0 and
+  at most 1. The groups are the grid's built-up shares, the farm shares, and the five `thresholds`
+  that are percentages.
+
 ## Cells that a boundary cuts
 `cut_cells` is `"midpoint"` or `"area"`.
 
@@ -160,7 +169,8 @@ NOTES.md has the finer rules.
 Add it to a project with `stet add DIR census/urban_rural`, where DIR is this folder.
 urban_rural.stet lists all that it offers, and none of it touches files. Get a `Survey` from `parse`,
 which takes the four files' text, or build one as below. Only `parse` refuses a `cell_size` that looks
-too small. Pass the survey to `classify`, and pass two results to `compare`.
+too small. Pass the survey to `classify`, and pass two results to `compare`. `warnings` takes a result,
+and returns each warning's file and message.
 
 `cut_cells` and `least_share_percent` belong to the grid, as in `Grid.new(100, cells, :area, 5)`.
 Passing a least share above 0 with `:midpoint` is the caller's mistake, and panics, while `parse`

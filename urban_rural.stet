@@ -17,6 +17,7 @@ import ./src/settlements
 import ./src/thresholds
 import ./src/units
 import ./src/villages
+import ./src/warnings as warning_list
 
 // A survey, and its parts.
 pub type Survey = census.Survey
@@ -43,6 +44,7 @@ pub type SixPlaces = units.SixPlaces
 pub type Census = census.Census
 pub type Part = division.Part
 pub type Cut = cut_list.Cut
+pub type Warning = warning_list.Warning
 pub type Label = labels.Label
 pub type Reason = labels.Reason
 pub type Headcount = labels.Headcount
@@ -74,6 +76,9 @@ pub fn parse(texts: Texts) -> Survey fails InputError { input.parse(texts) }
 pub fn classify(take survey: Survey) -> Census fails Unclaimed | VillageError {
   census.classify(survey)
 }
+
+// Lists what looks like a slip in the year's input, but may be true.
+pub fn warnings(classified: Census) -> List<Warning> { warning_list.list(classified) }
 
 // Explains one village's label in words, with the chain of neighbors behind it.
 pub fn explain(classified: Census, village: Size) -> Text {

@@ -1,12 +1,14 @@
 // The command that drives the library. Only this module touches files.
 import cli
 import io
+import printf
 import system
 import ./census { Census }
 import ./changes
 import ./explanation
 import ./input { InputError, Texts }
 import ./tables
+import ./warnings
 
 // Labels villages as urban, fringe or rural. A year is a folder that holds settings.json, grid.csv,
 // boundaries.geojson and farm_shares.csv.
@@ -25,6 +27,16 @@ Command is cli.Cli
 Compare is cli.Cli
 
 type Failure = refused(Text) | read_failed(Text) | write_failed(Text)
+
+data Year { folder: Text, census: Census }
+
+// Returns the years that the command reads, the earlier one first.
+fn Command.folders(self) -> List<cli.File> {
+  match self {
+    :classify(year) | :totals(year) | :explain(year, _) | :cuts(year) => [year]
+    :compare(earlier, later, _) => [earlier, later]
+  }
+}
 
 fn read_file(year: Path, file: input.File) -> Text {
   io.read_text("{year}/{file.file_name}") catch e { fail Failure.read_failed("{e.unquoted()}") }
@@ -58,16 +70,28 @@ fn compare(earlier: Census, later: Census, options: Compare) -> Text {
   if options.totals { tables.class_changes(histories) } else { tables.village_changes(histories) }
 }
 
+// A warning that can't be written is dropped, so that it never changes the table or the exit code.
+fn Year.print_warnings(self) {
+  for warning in warnings.list(@census) {
+    line = "villages: warning: {@folder}/{warning.file.file_name}: {warning.message}"
+    io.print_error(printf.replace_control_chars(line))
+  }
+}
+
 fn run(command: Command) {
+  years = command.folders().map(folder => {
+    Year { folder: "{folder.setting()}", census: classify_year(folder) }
+  })
+
   output = match command {
-    :classify(year) => tables.village_labels(classify_year(year))
-    :totals(year) => tables.class_totals(classify_year(year))
-    :explain(year, id) => explain(classify_year(year), id)
-    :cuts(year) => tables.cut_cells(classify_year(year))
-    :compare(earlier, later, options) =>
-      compare(classify_year(earlier), classify_year(later), options)
+    :classify(_) => tables.village_labels(years[0].census)
+    :totals(_) => tables.class_totals(years[0].census)
+    :explain(_, id) => explain(years[0].census, id)
+    :cuts(_) => tables.cut_cells(years[0].census)
+    :compare(_, _, options) => compare(years[0].census, years[1].census, options)
   }
 
+  for year in years { year.print_warnings() }
   io.with_stdout(add => add(output)) catch e {
     fail Failure.write_failed("the output is incomplete: {e}")
   }

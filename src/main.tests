@@ -692,3 +692,13 @@ test "every command warns of just its years' slips, and prints the same table" (
     }
   })
 }
+
+test "a command that is refused prints no warning" with scenarios {
+  scenarios.run(main, autostart: false, () => {
+    farm_shares = "id,farm_percent\n1,0.05\n2,0.42\n"
+    write_year("earlier", Texts { ..market_town(banks + river), farm_shares })
+    write_year("later", Texts { ..market_town(banks), farm_shares })
+    expect run_command("explain earlier 3") == complains(1, "there's no village 3")
+    expect run_command("compare earlier later") == unlisted_gap_refusal("(200, 0)", "river")
+  })
+}

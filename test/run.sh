@@ -31,3 +31,20 @@ expect_text err 'no such file or folder'
 
 expect_exit 0 "$PROGRAM" --help
 expect_text out usage
+
+# A warning changes neither the table nor the exit code, even if it can't be written.
+cp -R "$sample/2025" fractions
+sed 's/,[0-9.]*$/,0.42/' "$sample/2025/farm_shares.csv" > fractions/farm_shares.csv
+expect_exit 0 "$PROGRAM" classify fractions
+expect_text err 'fractions/farm_shares.csv: the farm_percent values look like fractions'
+
+"$PROGRAM" classify fractions > full 2> /dev/full
+cmp out full
+"$PROGRAM" classify fractions > closed 2>&-
+cmp out closed
+
+# This pipe has no reader left.
+mkfifo pipe
+exec 3<> pipe 4> pipe 3<&-
+"$PROGRAM" classify fractions > unread 2>&4
+cmp out unread
