@@ -702,3 +702,65 @@ test "a command that is refused prints no warning" with scenarios {
     expect run_command("compare earlier later") == unlisted_gap_refusal("(200, 0)", "river")
   })
 }
+
+fn off_grid_refusal(year: Str, village: Str) -> CommandResult {
+  complains(
+    1,
+    "{year}/boundaries.geojson: village {village} lies on no listed cell. "
+      + "Check its boundary, or list one of its cells if it's really empty",
+  )
+}
+
+const in_degrees = "[[116.1, 30.1], [116.103, 30.1], [116.103, 30.103], [116.1, 30.103]]"
+
+// Millbrook should fill a hole in the first of Market Town's two 500 m cells.
+fn with_millbrook(rings: Str) -> Texts {
+  town = "{rectangle(0, 0, 1000, 500)}, {rectangle(100, 100, 400, 400)}"
+  year = cut_years.year(
+    "area",
+    ["0,0,1000,90,", "500,0,1000,90,"],
+    [drawn(1, "Market Town", 5, town), drawn(2, "Millbrook", 20, rings)],
+  )
+  settings = year.settings.replace(`"cell_size": 100`, `"cell_size": 500`).replace("30000", "1000")
+  Texts { ..year, settings }
+}
+
+test "a village whose shape is broken is refused" with scenarios {
+  scenarios.run(main, autostart: false, () => {
+    ring = rectangle(100, 100, 400, 400)
+    expect run_on(with_millbrook(ring), "classify year").stdout
+      .ends_with("2,Millbrook,urban,connected,360,360,20\n")
+
+    bent_line = "[[100, 100], [400, 150], [350, 400], [400, 150], [100, 100]]"
+    for rings in [in_degrees, "{ring}, {ring}", bent_line] {
+      expect run_on(with_millbrook(rings), "classify year")
+        == off_grid_refusal("year", "2 (Millbrook)")
+    }
+  })
+}
+
+// Reed Marsh has a corner of the empty cell to the north of Market Town, and not its midpoint.
+fn with_reed_marsh(rows: [Text]) -> Texts {
+  Texts {
+    ..market_town(rows),
+    boundaries: riverside.boundaries([
+      ("Market Town", [0, 0, 200, 100]),
+      ("Eastbank", [200, 0, 400, 100]),
+      ("Reed Marsh", [0, 100, 30, 130]),
+    ]),
+    farm_shares: "id,farm_percent\n1,5\n2,20\n3,60\n",
+  }
+}
+
+test "an empty village is accepted once one of its cells is listed" with scenarios {
+  scenarios.run(main, autostart: false, () => {
+    expect run_on(with_reed_marsh(banks + river), "classify year")
+      == off_grid_refusal("year", "3 (Reed Marsh)")
+    expect run_on(with_reed_marsh(banks + river + ["0,100,0,0,"]), "classify year") == prints("""
+      id,name,label,reason,residents,connected,farm_percent
+      1,Market Town,urban,connected,2000,2000,5
+      2,Eastbank,urban,connected,150,150,20
+      3,Reed Marsh,rural,no_residents,0,0,60
+      """)
+  })
+}
