@@ -4,7 +4,7 @@ import ./census { Census, Survey }
 import ./changes { Cause }
 import ./explanation
 import ./grid { CutCells, LeastShare }
-import ./input { Texts }
+import ./input { InputError, Texts }
 import ./labels { Label }
 import ./maps { along_cell_edges, squares_at }
 import ./model { Outcome }
@@ -126,6 +126,25 @@ test "the order of the files' rows, columns, features and keys changes no report
   // Reading the files loses nothing either.
   expect first
     == reports(census.classify(earlier.survey(edit rng)), census.classify(later.survey(edit rng)))
+}
+
+// The grid may list few cells, but two of them touch, so that it lines up at no larger size.
+test "a year's files are accepted just if every village lies on a listed cell" (seed: u64) {
+  var rng = random.new(seed)
+  var township = random_township_with_margin(edit rng, each(CutCells.all)).fully_listed()
+  kept = [0.1, 0.4, 1.0][rng.below(3)]
+  township.plots.retain(plot => (plot.row == 0 and plot.column < 2) or rng.chance(kept))
+  files = texts(township.survey(edit rng), edit rng)
+  id = model.off_grid(township).first() else {
+    _ = census.classify(input.parse(files))
+    return
+  }
+
+  expect input.parse(files) fails InputError {
+    file: :boundaries,
+    message: "village {id} ({id.upper_ascii()}) lies on no listed cell. "
+      + "Check its boundary, or list one of its cells if it's really empty",
+  }
 }
 
 // Returns the reports on two years in which no boundary cuts a cell.

@@ -4,7 +4,7 @@ import ./census
 import ./explanation
 import ./grid { CutCells }
 import ./labels
-import ./maps { side, squares_at }
+import ./maps { owner_at, side, squares_at }
 import ./tables
 import ./thresholds { Thresholds }
 import ./townships { Plot, Township, random_township, random_township_with_margin }
@@ -114,6 +114,14 @@ fn residents_by_village(township: Township) -> Map<Text, Map<Plot, Int>> {
 
 pub fn homes_by_village(township: Township) -> Map<Text, List<Plot>> {
   Map.of_pairs(residents_by_village(township).map((id, homes) => (id, homes.keys())))
+}
+
+// Returns the villages that have neither a share nor the midpoint of any plot, in the order of ids.
+pub fn off_grid(township: Township) -> List<Text> {
+  township.farms.keys().filter(id => not township.plots.any(plot => {
+    owner_at(township.parcels, plot.column, plot.row) == id
+      or squares_at(township.parcels, plot.column, plot.row).any(share => share.0 == id)
+  }))
 }
 
 // Returns the label and the reason, as the table in README.md has them.
