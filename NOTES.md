@@ -16,9 +16,10 @@
 10. A cell's parts add up to its population, and by area each is less than one resident from its exact proportion. That is taken among the shares that aren't slivers, and is 0 for a sliver. Question 13 has the one exception.
 11. If every boundary runs along cell edges, both settings of `cut_cells` give the same tables.
 12. Under either setting, an unchanged grid shows no growth, and unchanged boundaries show no change by boundaries.
-13. With `least_share_percent` at 0 or left out, no share is a sliver, and every answer is what it was before there was such a setting.
+13. With `least_share_percent` at 0 or left out, no share is a sliver, and every table is what it was before there was such a setting.
 14. `least_share_percent` never changes the split of a cell that has no sliver.
 15. A warning never changes a table or an exit code.
+16. No year is accepted from its files with a village that lies on no listed cell.
 
 ## Other rules
 The owner has decided these, which keep the numbers that they had as questions. README.md gives their limits.
@@ -63,3 +64,5 @@ The rest:
 - A comparison that is refused for several new kinds of gap names the first, in the order of text. A kind is used if any cell of the later grid is marked with it, even an inhabited one.
 - A comparison that is refused for several gaps that are left out names the first from south to north, then west to east. Any marked cell counts, even one that is inhabited, is of a forbidden kind, or is outside the township in both years.
 - A command that is refused prints its refusal alone, with no warnings. A warning that can't be written is dropped.
+- Of several villages that lie on no listed cell, the refusal names the first, in the order of ids. A comparison's inner steps may have such a village.
+- A command makes every other refusal first, in either year, then that of a gap that's left out, and last that of a village on no listed cell, the earlier year's first. In the library, `parse` passes a survey with such a village only if `classify` will refuse it for another reason.

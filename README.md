@@ -47,6 +47,10 @@ A grid of two or more cells is refused if they would all line up at a size above
 is when every distance between their corners is a multiple of that size. This may refuse a tiny,
 sparse grid that is right. Listing one empty cell beside another cures it.
 
+Under either setting of `cut_cells`, a year is refused if a village has neither a share nor the
+midpoint of any listed cell, since its boundary is probably broken. A sliver is enough. If the village
+is really empty, list one of its cells.
+
 ## Warnings
 Some input looks like a slip, but may be true. A command that accepts it prints a line on standard
 error for each of these, with the year's folder. They come in this order, the earlier year's first,
@@ -146,6 +150,7 @@ NOTES.md has the finer rules.
 ## Limits
 - A gap that a single year, or only the earlier year, leaves out can't be noticed. It cuts off the
   villages beyond it, and listing it in the later year then counts as **growth**.
+- A broken boundary isn't noticed if any of it still has a share or the midpoint of a listed cell.
 - By midpoint, a village that is smaller than a cell may get nobody, and is then rural.
 - By area, residents are assumed to be evenly spread over a cell. A cell on the township's edge must
   count only the township's residents, since all of them are shared out.
@@ -169,8 +174,8 @@ NOTES.md has the finer rules.
 Add it to a project with `stet add DIR census/urban_rural`, where DIR is this folder.
 urban_rural.stet lists all that it offers, and none of it touches files. Get a `Survey` from `parse`,
 which takes the four files' text, or build one as below. Only `parse` refuses a `cell_size` that looks
-too small. Pass the survey to `classify`, and pass two results to `compare`. `warnings` takes a result,
-and returns each warning's file and message.
+too small, or a village that lies on no listed cell. Pass the survey to `classify`, and pass two
+results to `compare`. `warnings` takes a result, and returns each warning's file and message.
 
 `cut_cells` and `least_share_percent` belong to the grid, as in `Grid.new(100, cells, :area, 5)`.
 Passing a least share above 0 with `:midpoint` is the caller's mistake, and panics, while `parse`
@@ -284,13 +289,14 @@ parts.
 
 - That valid input is accepted, that each cell's village and every center are found, that chains are
   the shortest, and that labels and reasons follow the table.
+- That a year's files are refused if a village lies on no listed cell, which is checked on every call.
 - The shares and overlaps, which are compared with a visit to every square, and the rows of `cuts`.
 - That midpoint and area give the same tables if every boundary runs along cell edges.
 - Years in which land is gained or given up while the grid changes too, or is listed in only one of
   them. So are the steps for work and thresholds, and the list of causes that's made from the steps.
 - That the order of the files' rows, columns, features and keys, of a boundary's points, or of the
   kinds of gap, changes no report, of one year or of two.
-- That listing or leaving out empty land changes no label or explanation of a year.
+- That listing or leaving out empty land changes no label or explanation of a year that's accepted.
 - Reading the files and writing the reports. The tables are compared with the model, and each chain
   that `explain` prints is followed over its township. The rest of `explain` is tested on examples.
 - A script runs each command on a million cells, and another uses the library from a new project.

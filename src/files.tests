@@ -99,8 +99,9 @@ fn texts(survey: Survey, edit rng: Rng) -> Texts {
   }
 }
 
+// The township may have a village with no land, which `parse` would refuse.
 fn classify_files(township: Township, edit rng: Rng) -> Census {
-  census.classify(input.parse(texts(township.survey(edit rng), edit rng)))
+  census.classify(input.read_survey(texts(township.survey(edit rng), edit rng)))
 }
 
 // Returns all that the commands would print about two years.

@@ -59,7 +59,7 @@ test "a grid is accepted just if cell_size is the largest size that fits it" (se
   largest = if corners.size < 2 { cell_size } else { fitting[fitting.size - 1] }
   rows = corners.map(((x, y)) => "{x},{y},0,0,")
   texts = Texts { ..riverside.year(cell_size: cell_size), grid: riverside.grid(rows) }
-  survey = parse(texts) catch e {
+  survey = read_survey(texts) catch e {
     expect largest != cell_size
     expect e.message.contains(
       if largest > cell_size {
@@ -154,6 +154,16 @@ test "a village whose boundary is empty is refused" {
     + "[500700, 3400000]]]"
   expect complaint(:boundaries, marsh, each("[]", "[[[7, 7], [7, 7], [7, 7], [7, 7]]]"))
     == "boundaries.geojson: village 107 has an empty boundary"
+}
+
+test "parse leaves a survey that classify refuses to it, even if a village lies on no cell" {
+  var texts = riverside.year()
+  texts.boundaries =
+    riverside.boundaries([("Town", [0, 0, 500, 100]), ("Eastbank", [0, 900, 9, 909])])
+  expect parse(texts) fails InputError { file: :boundaries, .. }
+
+  texts.grid.add("500,0,1,0,\n")
+  expect census.classify(parse(texts)) fails division.Unclaimed { .. }
 }
 
 // Changes one byte of one file, or truncates the file there.

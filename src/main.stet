@@ -42,6 +42,10 @@ fn read_file(year: Path, file: input.File) -> Text {
   io.read_text("{year}/{file.file_name}") catch e { fail Failure.read_failed("{e.unquoted()}") }
 }
 
+fn refusal(folder: Str, error: InputError) -> Failure {
+  :refused("{folder}/{error.file.file_name}: {error.message}")
+}
+
 fn classify_year(year: cli.File) -> Census {
   texts = Texts {
     settings: read_file(year.path(), :settings),
@@ -50,10 +54,7 @@ fn classify_year(year: cli.File) -> Census {
     farm_shares: read_file(year.path(), :farm_shares),
   }
 
-  survey = input.parse(texts) catch InputError { file, message } {
-    fail Failure.refused("{year.setting()}/{file.file_name}: {message}")
-  }
-
+  survey = input.read_survey(texts) catch e { fail refusal(year.setting(), e) }
   census.classify(survey) catch e { fail Failure.refused("{year.setting()}: {e}") }
 }
 
@@ -68,6 +69,12 @@ fn compare(earlier: Census, later: Census, options: Compare) -> Text {
   }
 
   if options.totals { tables.class_changes(histories) } else { tables.village_changes(histories) }
+}
+
+fn Year.check_on_grid(self) {
+  input.check_on_grid(@census.villages, @census.settlements.grid) catch e {
+    fail refusal(@folder, e)
+  }
 }
 
 // A warning that can't be written is dropped, so that it never changes the table or the exit code.
@@ -91,6 +98,8 @@ fn run(command: Command) {
     :compare(_, _, options) => compare(years[0].census, years[1].census, options)
   }
 
+  // Every other refusal goes before this one, even the later year's, and all before any warning.
+  for year in years { year.check_on_grid() }
   for year in years { year.print_warnings() }
   io.with_stdout(add => add(output)) catch e {
     fail Failure.write_failed("the output is incomplete: {e}")

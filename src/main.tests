@@ -764,3 +764,60 @@ test "an empty village is accepted once one of its cells is listed" with scenari
       """)
   })
 }
+
+test "a sliver is enough to lie on a cell, and so is a midpoint with no share" with scenarios {
+  scenarios.run(main, autostart: false, () => {
+    on_one_square = "[[102, 102], [103, 102], [103, 103], [102, 103]]"
+    on_the_midpoint = rectangle(249, 249, 251, 251)
+    for rings in [on_one_square, on_the_midpoint] {
+      expect run_on(with_least_share("5", with_millbrook(rings)), "classify year").stdout
+        .ends_with("2,Millbrook,rural,no_residents,0,0,20\n")
+    }
+  })
+}
+
+test "every command refuses a village that lies on no cell, and prints no warning" with scenarios {
+  scenarios.run(main, autostart: false, () => {
+    farm_shares = "id,farm_percent\n1,0.05\n2,0.42\n"
+    write_year("good", Texts { ..with_millbrook(rectangle(100, 100, 400, 400)), farm_shares })
+    write_year("bad", Texts { ..with_millbrook(in_degrees), farm_shares })
+    for command in [
+      "classify bad",
+      "totals bad",
+      "explain bad 1",
+      "cuts bad",
+      "compare good bad",
+      "compare bad good --totals",
+    ] {
+      expect run_command(command) == off_grid_refusal("bad", "2 (Millbrook)")
+    }
+  })
+}
+
+test "every older refusal goes before that of a village that lies on no cell" with scenarios {
+  scenarios.run(main, autostart: false, () => {
+    year = with_millbrook(in_degrees)
+    write_year("bad", year)
+    expect run_command("explain bad 3") == complains(1, "there's no village 3")
+    expect run_command("compare bad later")
+      == complains(2, "later/settings.json: no such file or folder")
+
+    write_year("later", with_least_share("5", year))
+    expect run_command("compare bad later")
+      == complains(1, "least_share_percent is 0 in the earlier year, but 5 in the later one")
+
+    write_year("later", Texts { ..year, settings: year.settings.replace("area", "midpoint") })
+    for command in ["classify later", "compare bad later"] {
+      expect run_command(command)
+        == complains(1, "later: the cell at (0, 0) has residents, but is outside every village")
+    }
+  })
+}
+
+test "a village may lie on no cell in a comparison's inner steps" with scenarios {
+  scenarios.run(main, autostart: false, () => {
+    write_year("earlier", with_reed_marsh(banks + river + ["0,100,0,0,"]))
+    write_year("later", market_town(banks + river))
+    expect run_command("compare earlier later").stdout.contains("boundaries: rural > none")
+  })
+}

@@ -71,6 +71,23 @@ pub fn measure_together(boundaries: [List<Polygon>], grid: Grid) -> List<Squares
   held.map(shares => shares.first()?.squares else 0)
 }
 
+// Returns, for each boundary, whether it has a share of any cell. That's much quicker than
+// measuring them all, since a boundary is dropped after the first row in which it has one.
+pub fn have_shares(boundaries: [List<Polygon>], grid: Grid) -> List<Bool> {
+  rows = grid.cells.chunks_by(cell => cell.corner.y)
+  var has_share = List.filled(boundaries.size, false)
+  for at, pieces in pieces_by_row(boundaries, rows, grid.cell_size) {
+    unknown = pieces.filter(piece => not has_share[piece.village])
+    if unknown.is_empty() { continue }
+
+    var found = List.filled(rows[at].size, List<Share>())
+    _ = Row.new(rows[at], grid.cell_size).add_shares(unknown, edit found)
+    for share in found.flat_map(held => held) { has_share[share.village] = true }
+  }
+
+  has_share
+}
+
 // Returns the pieces that reach each row, in the order of their villages.
 fn pieces_by_row(
   boundaries: [List<Polygon>],

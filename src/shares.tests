@@ -117,6 +117,10 @@ test "shares and overlaps match a visit to every square" (seed: u64) {
   expect measure_together(boundaries, land).map(count => Int(count))
     == squares.map(held => held.count(bits => bits != 0))
 
+  expect have_shares(boundaries, land) == List.filled_by(boundaries.size, village => {
+    squares.any(held => held.any(bits => (bits & (1 << village)) != 0))
+  })
+
   // A cell passes at its own overlap, and is refused at one square less.
   overlaps = squares.map(held => held.count(bits => u64(bits).count_ones() > 1))
   for limit in overlaps.flat_map(overlap => [overlap, max(overlap - 1, 0)]) {

@@ -120,6 +120,16 @@ internal fn Villages.shares(self, grid: Grid, max_overlap: Squares) -> List<List
   }
 }
 
+// Returns the first village that has neither the midpoint nor a share of any cell.
+internal fn Villages.first_off_grid(self, grid: Grid) -> Village? {
+  has_share = shares.have_shares(@all.map(village => village.boundary), grid)
+  for index, village in @all {
+    if not has_share[index] and village.cells(grid).is_empty() { return village }
+  }
+
+  none
+}
+
 pub spec fn covers(all: [Village], grid: Grid, at: Int) -> Bool {
   any index in 0..all.size { all[index].cells(grid).has(at) }
 }
