@@ -821,3 +821,29 @@ test "a village may lie on no cell in a comparison's inner steps" with scenarios
     expect run_command("compare earlier later").stdout.contains("boundaries: rural > none")
   })
 }
+
+test "a cell's largest share is never a sliver, and nor is one that ties with it" with scenarios {
+  scenarios.run(main, autostart: false, () => {
+    var town = drawn(1, "Market Town", 5, across(0, 120))
+    town.polygons.push(rectangle(0, 100, 10, 200))
+    var marsh = drawn(2, "Reed Marsh", 20, across(198, 400))
+    marsh.polygons.push(rectangle(20, 100, 23, 200))
+    year = with_least_share(
+      "25",
+      cut_years.year(
+        "area",
+        ["0,0,1500,90,", "100,0,200,60,", "0,100,101,60,"],
+        [town, marsh, drawn(3, "Eastbank", 20, rectangle(10, 100, 20, 200))],
+      ),
+    )
+    expect run_on(year, "cuts year") == prints("""
+      x,y,population,id,name,area_percent,residents
+      100,0,200,1,Market Town,20,200
+      100,0,200,2,Reed Marsh,2,0
+      0,100,101,1,Market Town,10,51
+      0,100,101,2,Reed Marsh,3,0
+      0,100,101,3,Eastbank,10,50
+      """)
+    expect run_on(year, "classify year").stdout.contains("2,Reed Marsh,rural,no_residents,0,0,20")
+  })
+}
