@@ -44,12 +44,13 @@ spec fn go_to_owners(parts: [Part], cells: [Cell], owners: [Size?]) -> Bool {
 }
 
 // A square is a hundredth of a percent of its cell, and `units` are millionths of a percent.
-spec fn is_sliver(share: Share, least: LeastShare) -> Bool { share.squares * 10_000 < least.units }
+spec fn is_sliver(share: Share, held: [Share], least: LeastShare) -> Bool {
+  share.squares * 10_000 < least.units and any other in held { other.squares > share.squares }
+}
 
 // The shares among which a cell's exact proportions are taken.
 spec fn counted(held: [Share], least: LeastShare) -> [Share] {
-  if held.all(share => is_sliver(share, least)) { return held }
-  held.filter(share => not is_sliver(share, least))
+  held.filter(share => not is_sliver(share, held, least))
 }
 
 // Whether each part is in proportion to its village's counted share, and each counted share has
@@ -141,7 +142,7 @@ fn by_area(grid: Grid, held: [List<Share>]) -> Division {
   claim if succeeds {
     every at, cell in grid.cells {
       if cell.population > 0
-          and not held[at].any(share => is_sliver(share, grid.least_share_percent)) {
+          and not held[at].any(share => is_sliver(share, held[at], grid.least_share_percent)) {
         result.parts.filter(part => part.cell == at) == split(at, cell.population, held[at])
       }
     }
@@ -168,7 +169,7 @@ fn receiving(held: [Share], least: LeastShare) -> List<Share> {
   claim result == counted(held, least)
 
   // Nothing is left out if there's no sliver, and at 0 there never is.
-  claim if least == 0 or not held.any(share => is_sliver(share, least)) { result == held }
+  claim if least == 0 or not held.any(share => is_sliver(share, held, least)) { result == held }
 
   wide = held.filter(share => share.percent() >= least)
   if wide.is_empty() { held } else { wide }

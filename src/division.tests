@@ -70,3 +70,16 @@ test "a cell that has only slivers is split among them, so that nobody is lost" 
 test "an empty cell is still named for a sliver" {
   expect divided("-", [band("a", 0, 1), band("b", 1, 4)], 5).owners == [1]
 }
+
+type Width = Int where 1 <= it <= 30
+
+// The random townships seldom have several small shares in one cell, so this draws just one cell.
+test "a village gets residents unless its share is below both the setting and another" (
+  widths: [Width; 3],
+  least: LeastShare,
+) {
+  all = List.filled_by(3, at => band("v{at}", at * 30, at * 30 + widths[at]))
+  expect amounts("C", all, least).map(part => Int(part.0)) == [0, 1, 2][..].filter(at => {
+    widths[at] * 1_000_000 >= least.units or widths.all(other => other <= widths[at])
+  })
+}

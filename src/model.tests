@@ -77,8 +77,12 @@ pub fn settled_layers(township: Township) -> List<List<Plot>> {
 pub fn people(plots: [Plot]) -> Int { plots.sum(plot => plot.people) }
 
 // A square is a hundredth of a percent of its cell.
-fn is_sliver(township: Township, squares: Int) -> Bool {
+fn is_small(township: Township, squares: Int) -> Bool {
   squares * 10_000 < township.least_share.units
+}
+
+fn is_sliver(township: Township, squares: Int, held: [(Text, Int)]) -> Bool {
+  is_small(township, squares) and held.any(other => other.1 > squares)
 }
 
 // Returns the residents that each village gets of an inhabited plot.
@@ -88,11 +92,8 @@ pub fn parts(township: Township, plot: Plot) -> Map<Text, Int> {
     return Map.of_pairs([(owner, plot.people)])
   }
 
-  var held = squares_at(township.parcels, plot.column, plot.row)
-  if not held.all(share => is_sliver(township, share.1)) {
-    held.retain(share => not is_sliver(township, share.1))
-  }
-
+  all = squares_at(township.parcels, plot.column, plot.row)
+  held = all.filter(share => not is_sliver(township, share.1, all))
   total = held.sum(share => share.1)
   var found = Map.of(held, ((id, squares)) => (id, plot.people * squares / total))
   by_fraction = held.map(((id, squares)) => (-(plot.people * squares % total), id)).sorted()
@@ -280,23 +281,23 @@ test "least_share_percent changes only the cells that have a sliver, and no name
   expect with_setting.owners == without.owners
   for at, plot in township.plots {
     held = squares_at(township.parcels, plot.column, plot.row)
-    if held.any(share => is_sliver(township, share.1)) { continue }
+    if held.any(share => is_sliver(township, share.1, held)) { continue }
     expect with_setting.parts.filter(part => part.cell == at)
       == without.parts.filter(part => part.cell == at)
   }
 }
 
-test "the random townships have slivers, cells of only slivers, and shares right on the setting" {
-  var rng = random.new(1), mixed = 0, only_slivers = 0, on_setting = 0
+test "the random townships have slivers, cells of only small shares, and shares right on the setting" {
+  var rng = random.new(1), mixed = 0, only_small = 0, on_setting = 0
   for _ in 0..50 {
     township = random_township_with_margin(edit rng, :area)
     for plot in township.plots.filter(plot => plot.people > 0) {
       held = squares_at(township.parcels, plot.column, plot.row)
-      slivers = held.count(share => is_sliver(township, share.1))
-      if slivers == held.size { only_slivers += 1 } else if slivers > 0 { mixed += 1 }
+      small = held.count(share => is_small(township, share.1))
+      if small == held.size { only_small += 1 } else if small > 0 { mixed += 1 }
       on_setting += held.count(share => share.1 * 10_000 == township.least_share.units)
     }
   }
 
-  expect mixed >= 5 and only_slivers >= 5 and on_setting >= 5
+  expect mixed >= 5 and only_small >= 5 and on_setting >= 5
 }
