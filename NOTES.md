@@ -1,7 +1,7 @@
 # Notes
 
 ## Open questions
-- Question 13: Who gets an inhabited cell in which every share is a sliver? That happens on the township's edge, or where many villages meet. The ticket gives a sliver nobody, but then these residents would be in no village, against rules 1, 2 and 10. So the slivers split such a cell in proportion, as if `least_share_percent` were 0, and a part of it can give a chain. The other choices are to give it all to the largest share, or to refuse the year.
+None.
 
 ## Rules that must always hold
 1. Every resident is counted in exactly one village.
@@ -13,13 +13,14 @@
 7. A grid of two or more cells is never accepted from its files with a `cell_size` below its true one.
 8. No chain passes through an uninhabited cell that is marked as a gap, except by bridging it within its permitted width.
 9. Listing or leaving out a cell that has no residents, no building and no gap never changes a label in a year that's accepted both ways.
-10. A cell's parts add up to its population, and by area each is less than one resident from its exact proportion. That is taken among the shares that aren't slivers, and is 0 for a sliver. Question 13 has the one exception.
+10. A cell's parts add up to its population, and by area each is less than one resident from its exact proportion. That is taken among the shares that aren't slivers, and is 0 for a sliver.
 11. If every boundary runs along cell edges, both settings of `cut_cells` give the same tables.
 12. Under either setting, an unchanged grid shows no growth, and unchanged boundaries show no change by boundaries.
 13. With `least_share_percent` at 0 or left out, no share is a sliver, and every table is what it was before there was such a setting.
 14. `least_share_percent` never changes the split of a cell that has no sliver.
 15. A warning never changes a table or an exit code.
 16. No year is accepted from its files with a village that lies on no listed cell.
+17. A sliver never gets a resident.
 
 ## Other rules
 The owner has decided these, which keep the numbers that they had as questions. README.md gives their limits.
@@ -33,11 +34,12 @@ The owner has decided these, which keep the numbers that they had as questions. 
 - Decision 7: Land that is outside in both years, and listed in only one, is empty in the other.
 - Decision 10: Gaps are measured in whole cells.
 - Decision 12: The tables are plain UTF-8, with ids as given.
+- Decision 13: A cell's largest share is never a sliver, and nor is one that ties with it.
 
 The rest:
 
 - A midpoint that is exactly on a boundary goes to the village on its east, or on its north if the boundary runs from west to east. Boundaries are rounded to the millimeter first. The same goes for the midpoints of a cell's small squares.
-- A share is a sliver if it's below `least_share_percent` of the whole cell, however little of the cell the township has. A village's separate pieces of one cell are one share.
+- A share that isn't a cell's largest is a sliver if it's below `least_share_percent` of the whole cell, however little of the cell the township has. A village's separate pieces of one cell are one share.
 - A sliver gets no residents and gives no chain. It still counts toward an overlap and the township's share, and `cuts` lists it.
 - By area, the residents left over by rounding down go one each to the villages with the largest fractions. Ties go to the first id.
 - By area, a square that is in three villages counts once toward a cell's overlap, and one that is in two parts of the same village isn't an overlap.

@@ -83,7 +83,8 @@ slightly off from deciding a label. It's from 0 to 25, and 0 if left out. By mid
 
 - A sliver gets none of the cell's residents, and so gives no chain. The other shares split them. With
   the setting at 5, shares of 60%, 36% and 4% split 101 residents as 63, 38 and 0.
-- If a cell has only slivers, they split it as if the setting were 0, so that nobody goes uncounted.
+- A cell's largest share is never a sliver, and nor is one that ties with it, so nobody goes
+  uncounted. With the setting at 25, shares of 10%, 3% and 10% split 101 residents as 51, 0 and 50.
 - A sliver still counts toward an overlap and the township's share, and `cuts` still lists it.
 
 By midpoint or by area, `cuts` prints `x,y,population,id,name,area_percent,residents` for each
@@ -158,6 +159,7 @@ NOTES.md has the finer rules.
   shift takes in houses, their residents count as **growth**.
 - People who really live on a sliver are counted in a neighboring village. So a village that has
   nothing but slivers may get nobody, and is then rural.
+- A stray boundary that is alone in a cell, or has its largest share, still gets all its residents.
 - A center is found by its density and residents. A seat of government isn't one for that alone.
 - Connection alone doesn't make a farming village urban, and a standalone one has no chain to show
   unless some of its residents are connected.
@@ -237,8 +239,7 @@ share of a cell, and the limit on overlaps. The rules below take those as they w
 - Every resident of the grid is counted in exactly one village: a cell's parts add up to its
   population, and a village's residents are the sum of its parts.
 - By midpoint, a cell's residents all go to the one village that holds its midpoint.
-- By area, a sliver gets nobody, unless its cell has only slivers. Then they split its residents, so
-  a sliver can still decide a label.
+- By area, a sliver never gets a resident. A cell's largest share isn't one, however small it is.
 - By area, each part is less than one resident from its exact proportion among the shares that split
   the cell. Who gets those left over, and that no village gets two parts of a cell, are only tested.
 - `least_share_percent` never changes the split of a cell that has no sliver, and at 0 no share is a

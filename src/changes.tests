@@ -181,7 +181,7 @@ test "a sliver counts toward the township's share" {
   expect summary(earlier, later) == ["a 0 90 ", "b 0 0 boundaries"]
 }
 
-test "growth is counted in a cell that had only a sliver, and nobody in it" {
+test "growth is counted in a cell that had only a small share, and nobody in it" {
   earlier = survey_by_area(["-"], [band("a", 0, 3)], 5)
   later = survey_by_area(["."], [band("a", 0, 8)], 5)
   expect summary(earlier, later) == ["a 10 0 "]

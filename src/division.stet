@@ -163,16 +163,16 @@ fn by_area(grid: Grid, held: [List<Share>]) -> Division {
   Division { owners, parts }
 }
 
-// Returns the shares that split a cell's residents, which are those that aren't slivers. If there
-// are only slivers, they all do, since every resident must be counted somewhere.
+// Returns the shares that split a cell's residents, which are those that aren't slivers. The
+// largest never is one, so every resident is counted somewhere.
 fn receiving(held: [Share], least: LeastShare) -> List<Share> {
   claim result == counted(held, least)
 
   // Nothing is left out if there's no sliver, and at 0 there never is.
   claim if least == 0 or not held.any(share => is_sliver(share, held, least)) { result == held }
 
-  wide = held.filter(share => share.percent() >= least)
-  if wide.is_empty() { held } else { wide }
+  largest = held.max_by(share => share.squares) else return []
+  held.filter(share => share.percent() >= least or share.squares == largest.squares)
 }
 
 // Each part is rounded down, and those left over go to the largest fractions, ties to the first.

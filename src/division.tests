@@ -59,15 +59,15 @@ test "a sliver is measured against the whole cell, even if most of that is outsi
   expect amounts("C", [band("a", 0, 4), band("b", 4, 10)], 5) == [(1, 100)]
 }
 
-test "a cell that has only slivers is split among them, so that nobody is lost" {
+test "a cell that has only small shares goes to the largest, so that nobody is lost" {
   expect amounts("C", [band("a", 0, 3)], 5) == [(0, 100)]
-  expect amounts("C", [band("a", 0, 3), band("b", 3, 4)], 5) == [(0, 75), (1, 25)]
+  expect amounts("C", [band("a", 0, 3), band("b", 3, 4)], 5) == [(0, 100)]
 
   fifths = List.filled_by(5, at => band("v{at}", at * 20, at * 20 + 20))
   expect amounts("C", fifths, 25) == [(0, 20), (1, 20), (2, 20), (3, 20), (4, 20)]
 }
 
-test "an empty cell is still named for a sliver" {
+test "an empty cell is still named for a small share" {
   expect divided("-", [band("a", 0, 1), band("b", 1, 4)], 5).owners == [1]
 }
 

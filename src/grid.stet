@@ -8,7 +8,8 @@ pub type CellSize = Int where 1 <= it <= 1_000_000_000
 // all that have a share of its area.
 pub type CutCells = midpoint | area
 
-// By area, a village's share of a cell is a sliver if it's below this percentage of the cell.
+// By area, a village's share of a cell is a sliver if it's below this percentage of the cell, and
+// another village has more.
 pub type LeastShare = SixPlaces where 0 <= it <= 25
 
 pub data Cell {
