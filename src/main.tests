@@ -847,3 +847,29 @@ test "a cell's largest share is never a sliver, and nor is one that ties with it
     expect run_on(year, "classify year").stdout.contains("2,Reed Marsh,rural,no_residents,0,0,20")
   })
 }
+
+fn width_warning(year: Str, kind: Str, width: Int, cell_size: Int) -> Text {
+  "villages: warning: {year}/settings.json: gap_meters permits {width} m of \"{kind}\", but "
+    + "cell_size is {cell_size}. Gaps are measured in whole cells, so that bridges nothing\n"
+}
+
+test "a permitted width that is below cell_size gets a warning" with scenarios {
+  scenarios.run(main, autostart: false, () => {
+    year = Texts {
+      ..riverside.year(cell_size: 500),
+      grid: riverside.grid(["0,0,9000,90,", "500,0,0,0,river", "1000,0,400,60,"]),
+      boundaries: riverside.boundaries([
+        ("Market Town", [0, 0, 500, 500]),
+        ("Eastbank", [500, 0, 1500, 500]),
+      ]),
+    }
+
+    table = prints("""
+      id,name,label,reason,residents,connected,farm_percent
+      1,Market Town,urban,connected,9000,9000,5
+      2,Eastbank,rural,not_connected,400,0,20
+      """)
+    expect run_on(year, "classify year")
+      == CommandResult { ..table, stderr: width_warning("year", "river", 200, 500) }
+  })
+}
