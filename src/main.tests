@@ -645,12 +645,18 @@ fn write_doubtful_year(folder: Str, edit rng: Rng) -> (Census, Text) {
   built_up = random_percents(edit rng, 4)
   farms = random_percents(edit rng, 2)
   limits = random_percents(edit rng, 5)
+  kinds: List<Text> = ["Road", "canal", "river"]
+  widths = Map.of(kinds, kind => (kind, [0, 1, 99, 100, 101][rng.below(5)]))
+  gaps = List.filled_by(4, _ => kinds.get(rng.below(5)) else "")
+  var permitted = widths.map((kind, width) => "\"{kind}\": {width}")
+  rng.shuffle(edit permitted)
+  rows = List.filled_by(4, at => "{at * 100},0,{rng.below(2) * 1000},{built_up[at]},{gaps[at]}")
   year = Texts {
-    ..market_town(List.filled_by(4, at => "{at * 100},0,1000,{built_up[at]},")),
+    ..market_town(rows),
     farm_shares: "id,farm_percent\n1,{farms[0]}\n2,{farms[1]}\n",
     settings: """
       \{"cell_size": 100, "thresholds": \{
-        "gap_meters": \{}, "center_density": 30000, "center_population": 1500,
+        "gap_meters": \{{permitted.join(", ")}}, "center_density": 30000, "center_population": 1500,
         "urban_percent": {max(limits[0], limits[1])}, "fringe_percent": {min(limits[0], limits[1])},
         "built_up_percent": {limits[2]}, "urban_farm_percent": {limits[3]},
         "standalone_population": 5000, "standalone_farm_percent": {limits[4]}
@@ -667,6 +673,10 @@ fn write_doubtful_year(folder: Str, edit rng: Rng) -> (Census, Text) {
     if values.any(value => value > 0) and values.all(value => value <= 1) {
       expected.add(fractions_warning("{folder}/{file}", name))
     }
+  }
+
+  for kind, width in widths {
+    if gaps.has(kind) and width is 1 | 99 { expected.add(width_warning(folder, kind, width, 100)) }
   }
 
   write_year(folder, year)
