@@ -63,7 +63,7 @@ The rest:
 - "Growth" is any change in the grid, including decline. On land that is gained or given up, two things count as "boundaries" instead: its residents, and any cell that the grid doesn't list in the year when it's outside. By area, that's the year of the township's smaller share.
 - By area, if a gained cell is left out of the later grid, its clearing is "growth" and the loss of its residents is "boundaries", just as if it were listed with zeros.
 - Two years can't be compared if their `cut_cells` or `least_share_percent` differ, if their cells differ in size or don't line up, or if the earlier boundaries overlap on a cell that the later grid adds. If both settings differ, the command names both.
-- A comparison that is refused for several new kinds of gap names the first, in the order of text. A kind is used if any cell of the later grid is marked with it, even an inhabited one.
+- A comparison that is refused for several new kinds of gap names the first, in the order of text. For this and for a warning about its width, a grid uses a kind if any cell is marked with it, even an inhabited one.
 - A comparison that is refused for several gaps that are left out names the first from south to north, then west to east. Any marked cell counts, even one that is inhabited, is of a forbidden kind, or is outside the township in both years.
 - A command that is refused prints its refusal alone, with no warnings. A warning that can't be written is dropped.
 - Of several villages that lie on no listed cell, the refusal names the first, in the order of ids. A comparison's inner steps may have such a village.

@@ -59,6 +59,8 @@ and never change a table or an exit code.
 - **Values that look like fractions,** such as 0.9 for 90, because a group's largest is above 0 and
   at most 1. The groups are the grid's built-up shares, the farm shares, and the five `thresholds`
   that are percentages.
+- **A permitted width that can never apply,** because it's above 0 and below `cell_size`. There's one
+  for each such kind of gap that the grid uses, in the order of text.
 
 ## Cells that a boundary cuts
 `cut_cells` is `"midpoint"` or `"area"`.

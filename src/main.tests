@@ -883,3 +883,10 @@ test "a permitted width that is below cell_size gets a warning" with scenarios {
       == CommandResult { ..table, stderr: width_warning("year", "river", 200, 500) }
   })
 }
+
+test "a warning is one line, even if its kind of gap has a line break" with scenarios {
+  scenarios.run(main, autostart: false, () => {
+    expect run_on(riverside.year("0,0,\"wide\nriver\"", `"wide\nriver": 50`), "totals year").stderr
+      == width_warning("year", "wide\u{FFFD}river", 50, 100)
+  })
+}
