@@ -300,6 +300,7 @@ parts.
 - That the order of the files' rows, columns, features and keys, of a boundary's points, or of the
   kinds of gap, changes no report, of one year or of two.
 - That listing or leaving out empty land changes no label or explanation of a year that's accepted.
+- The warnings: which ones each command prints, their order, and that they change no table or exit code.
 - Reading the files and writing the reports. The tables are compared with the model, and each chain
   that `explain` prints is followed over its township. The rest of `explain` is tested on examples.
 - A script runs each command on a million cells, and another uses the library from a new project.

@@ -1,6 +1,6 @@
 #!/bin/sh
 # Adds this project to a new one, as a user of the library would. From there it labels the sample,
-# and runs the example in README.md, as it is, by area and with a sliver.
+# tries it with slips, and runs the example in README.md, as it is, by area and with a sliver.
 set -eu
 
 project=$(cd "$(dirname "$0")/.." && pwd)
@@ -19,20 +19,42 @@ fn text_of(files: [(Str, [u8])], wanted: Str) -> Text {
   bytes.utf8_lossy()
 }
 
-fn classify_year(files: [(Str, [u8])]) -> Census {
-  urban_rural.classify(urban_rural.parse(Texts {
+fn texts_of(files: [(Str, [u8])]) -> Texts {
+  Texts {
     settings: text_of(files, "settings.json"),
     grid: text_of(files, "grid.csv"),
     boundaries: text_of(files, "boundaries.geojson"),
     farm_shares: text_of(files, "farm_shares.csv"),
-  }))
+  }
+}
+
+fn classify_year(texts: Texts) -> Census { urban_rural.classify(urban_rural.parse(texts)) }
+
+fn without_rows(texts: Texts, part: Str) -> Texts {
+  Texts { ..texts, grid: texts.grid.lines().filter(row => not row.contains(part)).join("\n") }
+}
+
+fn try_slips(texts: Texts) {
+  sound = classify_year(texts)
+  narrow = classify_year(Texts { ..texts, settings: texts.settings.replace(": 200", ": 50") })
+  for warning in urban_rural.warnings(sound) + urban_rural.warnings(narrow) {
+    Console.print("warning: {warning.file.file_name}: {warning.message}")
+  }
+
+  dry = classify_year(without_rows(texts, "river"))
+  _ = urban_rural.compare(sound, dry) catch e {
+    Console.print(urban_rural.explain_refusal(e, sound, dry))
+  }
+
+  _ = urban_rural.parse(without_rows(texts, "500700,3400000")) catch e { Console.print(e.message) }
 }
 
 fn main() {
-  earlier = classify_year(earlier_files)
+  try_slips(texts_of(earlier_files))
+  earlier = classify_year(texts_of(earlier_files))
   Console.print("{earlier.totals().urban.residents} urban residents")
   Console.print(urban_rural.explain(earlier, 2))
-  for history in urban_rural.compare(earlier, classify_year(later_files)) {
+  for history in urban_rural.compare(earlier, classify_year(texts_of(later_files))) {
     Console.print("{history.id}: {history.causes().map(cause => cause.name).join("+")}")
   }
 }
@@ -43,6 +65,10 @@ grep -qx '2810 urban residents' out
 grep -qx 'Chain: Market Town (101) > Eastbank (102) > Willow Ford (103)' out
 grep -qx '103: growth' out
 grep -qx '105: boundaries' out
+test "$(grep -c '^warning' out)" = 1
+grep -q '^warning: settings.json: gap_meters permits 50 m of "river"' out
+grep -q 'leaves out the cell at (500300, 3400000), which the earlier grid marks as "river"' out
+grep -q 'village 107 (Reed Marsh) lies on no listed cell' out
 
 awk '/^```/ { is_code = $0 == "```stet"; next } is_code' "$project/README.md" > src/main.stet
 stet run src/main.stet > out
