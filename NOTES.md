@@ -31,7 +31,7 @@ The owner has decided these, which keep the numbers that they had as questions. 
 - Decision 4: A center outside the township counts only if the villages around it are supplied too.
 - Decision 5: A change in a farm share is "work", even if the village was redrawn.
 - Decision 6: The residents of land that is gained or given up count as "boundaries". Building or clearing there is "growth", if the grid lists that land.
-- Decision 7: Land that is outside in both years, and listed in only one, is empty in the other.
+- Decision 7: Land that is outside in both years, and listed in only one, is empty in the other. But the later year can't leave out a gap.
 - Decision 10: Gaps are measured in whole cells.
 - Decision 12: The tables are plain UTF-8, with ids as given.
 - Decision 13: A cell's largest share is never a sliver, and nor is one that ties with it.
@@ -61,10 +61,10 @@ The rest:
 - Villages are listed in the order of their ids, as text. A cell of CSV that a spreadsheet would run as a formula gets a `'` before it.
 - Two years' villages are matched by id. One that is in only one year began or ended by "boundaries".
 - "Growth" is any change in the grid, including decline. On land that is gained or given up, two things count as "boundaries" instead: its residents, and any cell that the grid doesn't list in the year when it's outside. By area, that's the year of the township's smaller share.
-- By area, if a gained cell is left out of the later grid, its clearing is "growth" and the loss of its residents is "boundaries", just as if it were listed with zeros.
+- By area, if a gained cell that wasn't a gap is left out of the later grid, its clearing is "growth" and the loss of its residents is "boundaries", just as if it were listed with zeros.
 - Two years can't be compared if their `cut_cells` or `least_share_percent` differ, if their cells differ in size or don't line up, or if the earlier boundaries overlap on a cell that the later grid adds. If both settings differ, the command names both.
 - A comparison that is refused for several new kinds of gap names the first, in the order of text. For this and for a warning about its width, a grid uses a kind if any cell is marked with it, even an inhabited one.
 - A comparison that is refused for several gaps that are left out names the first from south to north, then west to east. Any marked cell counts, even one that is inhabited, is of a forbidden kind, or is outside the township in both years.
 - A command that is refused prints its refusal alone, with no warnings. A warning that can't be written is dropped.
 - Of several villages that lie on no listed cell, the refusal names the first, in the order of ids. A comparison's inner steps may have such a village.
-- A command makes every other refusal first, in either year, then that of a gap that's left out, and last that of a village on no listed cell, the earlier year's first. In the library, `parse` passes a survey with such a village only if `classify` will refuse it for another reason.
+- A command makes every other refusal first, in either year, then that of a gap that's left out, and last that of a village on no listed cell, the earlier year's first.

@@ -80,12 +80,13 @@ midpoints it holds, and the township's is the percentage that any village holds.
   connected, but a share that gets no residents gives no chain.
 - `explain` names a cell for its largest share, and a chain's last cell for the village it explains.
 
-A share is a **sliver** if it's below `least_share_percent`, which keeps a boundary that is drawn
-slightly off from deciding a label. It's from 0 to 25, and 0 if left out. By midpoint it must be 0.
+A share is a **sliver** if it's below `least_share_percent` and another village has more of the cell.
+That keeps a boundary that is drawn slightly off from deciding a label. The setting is from 0 to 25,
+and 0 if left out. By midpoint it must be 0.
 
 - A sliver gets none of the cell's residents, and so gives no chain. The other shares split them. With
   the setting at 5, shares of 60%, 36% and 4% split 101 residents as 63, 38 and 0.
-- A cell's largest share is never a sliver, and nor is one that ties with it, so nobody goes
+- So a cell's largest share is never a sliver, nor is one that ties with it, and nobody goes
   uncounted. With the setting at 25, shares of 10%, 3% and 10% split 101 residents as 51, 0 and 50.
 - A sliver still counts toward an overlap and the township's share, and `cuts` still lists it.
 
@@ -178,8 +179,9 @@ NOTES.md has the finer rules.
 Add it to a project with `stet add DIR census/urban_rural`, where DIR is this folder.
 urban_rural.stet lists all that it offers, and none of it touches files. Get a `Survey` from `parse`,
 which takes the four files' text, or build one as below. Only `parse` refuses a `cell_size` that looks
-too small, or a village that lies on no listed cell. Pass the survey to `classify`, and pass two
-results to `compare`. `warnings` takes a result, and returns each warning's file and message.
+too small, or a village that lies on no listed cell, though it leaves such a village's survey to
+`classify` if that will refuse it. Pass the survey to `classify`, and pass two results to `compare`.
+`warnings` takes a result, and returns each warning's file and message.
 
 `cut_cells` and `least_share_percent` belong to the grid, as in `Grid.new(100, cells, :area, 5)`.
 Passing a least share above 0 with `:midpoint` is the caller's mistake, and panics, while `parse`
@@ -300,7 +302,7 @@ parts.
 - That the order of the files' rows, columns, features and keys, of a boundary's points, or of the
   kinds of gap, changes no report, of one year or of two.
 - That listing or leaving out empty land changes no label or explanation of a year that's accepted.
-- The warnings: which ones each command prints, their order, and that they change no table or exit code.
+- Which warnings each command prints, their order, and that they change no table or exit code.
 - Reading the files and writing the reports. The tables are compared with the model, and each chain
   that `explain` prints is followed over its township. The rest of `explain` is tested on examples.
 - A script runs each command on a million cells, and another uses the library from a new project.

@@ -1,4 +1,5 @@
 # Reviews
+The owner has since settled gaps 1 and 9 to 12 below. README.md has the rules and their limits.
 
 ## 2027-01-08, at e97b580
 **No bug found.**

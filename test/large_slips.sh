@@ -17,7 +17,7 @@ test "$(grep -c 'permits 50 m of "river"' err)" = 1
 if "$PROGRAM" compare earlier later > out 2> err; then exit 1; fi
 grep -q 'leaves out the cell at (99800, 99900)' err
 
-# The last village loses all its cells.
+# The village whose id comes last loses all its cells.
 awk -F, '!($1 >= 98000 && $2 >= 38000 && $2 < 40000)' earlier/grid.csv > later/grid.csv
 if "$PROGRAM" classify later > out 2> err; then exit 1; fi
 grep -q 'village 999 (V) lies on no listed cell' err
