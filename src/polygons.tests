@@ -1,8 +1,5 @@
+import ./shapes { ring }
 import ./sketches { sketch }
-
-fn ring(meters: [(Int, Int)]) -> List<Point> {
-  meters.map(((x, y)) => Point { x: x * 1000, y: y * 1000 })
-}
 
 // The cells are numbered 0 to 2 in the southern row, and 6 to 8 in the northern one.
 fn covered(take rings: List<List<Point>>) -> List<Size> {

@@ -1,26 +1,19 @@
 import random { Rng }
 import ./polygons { Point }
+import ./shapes { across, polygon }
 import ./sketches { sketch }
 import ./units { Position }
 
-fn polygon(meters: [(Int, Int)]) -> Polygon {
-  Polygon { rings: [meters.map(((x, y)) => Point { x: x * 1000, y: y * 1000 })] }
-}
-
-// It's as high as one row of a sketch, in which a square is a meter across.
-fn band(west: Int, east: Int) -> Polygon {
-  polygon([(west, 0), (east, 0), (east, 100), (west, 100)])
-}
-
+// A row of a sketch has cells of 100 m, so a square is a meter across.
 fn measured(boundaries: [List<Polygon>], row: Str) -> List<List<(Size, Int)>> {
   measure(boundaries, sketch([row]), tolerance)
     .map(shares => shares.map(share => (share.village, Int(share.squares))))
 }
 
 test "each village has the squares on its side of a boundary" {
-  expect measured([[band(170, 430)], [band(-50, 170)]], ".. ...")
+  expect measured([[across(170, 430)], [across(-50, 170)]], ".. ...")
     == [[(1, 10_000)], [(0, 3000), (1, 7000)], [(0, 10_000)], [(0, 3000)], []]
-  expect measured([], ".") == [[]] and measured([[band(0, 100)]], "") == []
+  expect measured([], ".") == [[]] and measured([[across(0, 100)]], "") == []
 }
 
 test "a square whose midpoint is on a boundary goes to the east" {
@@ -30,19 +23,19 @@ test "a square whose midpoint is on a boundary goes to the east" {
 }
 
 test "a square counts once for a village whose own parts overlap" {
-  expect measured([[band(0, 60), band(10, 20), band(30, 80)]], ".") == [[(0, 8000)]]
+  expect measured([[across(0, 60), across(10, 20), across(30, 80)]], ".") == [[(0, 8000)]]
 }
 
 test "a tenth of a cell may be in several villages, and counts for each" {
-  expect measured([[band(0, 55)], [band(45, 100)], [band(45, 55)]], ".")
+  expect measured([[across(0, 55)], [across(45, 100)], [across(45, 55)]], ".")
     == [[(0, 5500), (1, 5500), (2, 1000)]]
 
   one_more = polygon([(0, 0), (1, 0), (1, 1), (0, 1)])
-  expect measured([[band(0, 55)], [band(45, 100), one_more]], ".") fails Overlap { .. }
+  expect measured([[across(0, 55)], [across(45, 100), one_more]], ".") fails Overlap { .. }
 }
 
 test "the overlaps of different pairs add up, and the widest is named" {
-  boundaries: List<List<Polygon>> = [[band(0, 132)], [band(160, 200)], [band(130, 169)]]
+  boundaries: List<List<Polygon>> = [[across(0, 132)], [across(160, 200)], [across(130, 169)]]
   expect measured(boundaries, "..") fails Overlap { cell: 1, first: 1, second: 2 }
 }
 

@@ -1,7 +1,7 @@
 // Helpers that let a test draw its input.
 import ./census { Survey }
 import ./grid { Cell, Grid, LeastShare }
-import ./polygons { Point, Polygon }
+import ./shapes { rectangle }
 import ./thresholds { Thresholds }
 import ./units { Percent, Position }
 import ./villages { Village, Villages }
@@ -53,21 +53,14 @@ pub fn sketch_cells(rows: [Str]) -> List<Cell> {
 
 pub fn sketch(rows: [Str]) -> Grid { Grid.new(100, sketch_cells(rows)) }
 
-// A polygon that covers a sketch's columns from `west` up to, but not including, `east`.
-pub fn columns(west: Int, east: Int) -> Polygon {
-  corners = [(west, 0), (east, 0), (east, 100), (west, 100)]
-  Polygon { rings: [corners.map(((x, y)) => Point { x: x * 100_000, y: y * 100_000 })] }
-}
-
-pub fn strip(id: Str, west: Int, east: Int, farm_percent: Percent = 20) -> Village {
-  Village { id, name: id.upper_ascii(), farm_percent, boundary: [columns(west, east)] }
-}
-
 // A village from `west` to `east` in meters, which needn't be on the edges of cells.
-pub fn band(id: Str, west: Int, east: Int) -> Village {
-  corners = [(west, 0), (east, 0), (east, 10_000), (west, 10_000)]
-  outline = corners.map(((x, y)) => Point { x: x * 1000, y: y * 1000 })
-  Village { ..strip(id, 0, 1), boundary: [Polygon { rings: [outline] }] }
+pub fn band(id: Str, west: Int, east: Int, farm_percent: Percent = 20) -> Village {
+  Village { id, name: id.upper_ascii(), farm_percent, boundary: [rectangle(west, 0, east, 10_000)] }
+}
+
+// A village that covers a sketch's columns from `west` up to, but not including, `east`.
+pub fn strip(id: Str, west: Int, east: Int, farm_percent: Percent = 20) -> Village {
+  band(id, west * 100, east * 100, farm_percent)
 }
 
 pub fn survey_by_area(rows: [Str], take villages: List<Village>, least: LeastShare = 0) -> Survey {

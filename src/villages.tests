@@ -1,5 +1,6 @@
 import ./polygons { Point }
-import ./sketches { columns, sketch, strip }
+import ./shapes { across }
+import ./sketches { sketch, strip }
 
 test "each cell goes to the village that covers it" {
   villages = Villages.new([strip("b", 0, 1), strip("a", 1, 3)])
@@ -9,7 +10,8 @@ test "each cell goes to the village that covers it" {
 }
 
 test "a village may have several parts, which may overlap each other" {
-  parts = Village { ..strip("a", 0, 0), boundary: [columns(0, 1), columns(2, 4), columns(3, 4)] }
+  boundary: List<Polygon> = [across(0, 100), across(200, 400), across(300, 400)]
+  parts = Village { ..strip("a", 0, 0), boundary }
   expect Villages.new([parts, strip("b", 1, 2)]).owners(sketch(["...."])) == [0, 1, 0, 0]
 }
 

@@ -1,0 +1,15 @@
+// The shapes of the tests' boundaries, in meters.
+import ./polygons { Point, Polygon }
+
+pub fn ring(meters: [(Int, Int)]) -> List<Point> {
+  meters.map(((x, y)) => Point { x: x * 1000, y: y * 1000 })
+}
+
+pub fn polygon(meters: [(Int, Int)]) -> Polygon { Polygon { rings: [ring(meters)] } }
+
+pub fn rectangle(west: Int, south: Int, east: Int, north: Int) -> Polygon {
+  polygon([(west, south), (east, south), (east, north), (west, north)])
+}
+
+// A rectangle that is as high as the first row of 100 m cells.
+pub fn across(west: Int, east: Int) -> Polygon { rectangle(west, 0, east, 100) }
