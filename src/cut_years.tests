@@ -1,60 +1,23 @@
-// The files of small townships whose boundaries cut through cells.
-import ./input { Texts }
-import ./riverside
+// Small townships whose boundaries cut through cells.
+import ./drafts { Draft, drawn }
+import ./grid { CutCells }
+import ./polygons { Polygon }
+import ./shapes { across, polygon, rectangle, with_hole }
+import ./villages { Village }
 
-// Each of `polygons` is its rings as GeoJSON has them, without the outer brackets.
-pub data Drawn { id: Text, name: Text, farm_percent: Int, polygons: List<Text> }
-
-pub fn drawn(id: Int, name: Str, farm_percent: Int, rings: Str) -> Drawn {
-  Drawn { id: "{id}", name, farm_percent, polygons: [rings] }
-}
-
-// A ring that is as high as the first row of cells.
-pub fn across(west: Int, east: Int) -> Text { rectangle(west, 0, east, 100) }
-
-pub fn rectangle(west: Int, south: Int, east: Int, north: Int) -> Text {
-  "[[{west}, {south}], [{east}, {south}], [{east}, {north}], [{west}, {north}], [{west}, {south}]]"
-}
-
-fn Drawn.geometry(self) -> Text {
-  if @polygons is [rings] {
-    return "\{\"type\": \"Polygon\", \"coordinates\": [{rings}]}"
-  }
-
-  "\{\"type\": \"MultiPolygon\", \"coordinates\": [[{@polygons.join("], [")}]]}"
-}
-
-// With no `cut_cells`, the settings leave it out.
-pub fn year(cut_cells: Str?, rows: [Text], villages: [Drawn]) -> Texts {
-  setting = cut_cells.map(name => "\"cut_cells\": \"{name}\", ") else ""
-  features = villages.map(village => """
-    \{"type": "Feature", "properties": \{"id": "{village.id}", "name": "{village.name}"},
-      "geometry": {village.geometry()}}
-    """)
-
-  Texts {
-    settings: """
-      \{"cell_size": 100, {setting}"thresholds": \{
-        "built_up_percent": 50, "gap_meters": \{},
-        "center_density": 30000, "center_population": 1000,
-        "urban_percent": 60, "urban_farm_percent": 30, "fringe_percent": 20,
-        "standalone_population": 5000, "standalone_farm_percent": 10
-      }}
-      """,
-    grid: riverside.grid(rows),
-    boundaries: "\{\"type\": \"FeatureCollection\", \"features\": [{features.join(", ")}]}",
-    farm_shares: "id,farm_percent\n"
-      + villages.map(village => "{village.id},{village.farm_percent}\n").join(""),
-  }
-}
-
-pub fn with_least_share(percent: Str, texts: Texts) -> Texts {
-  setting = "\"least_share_percent\": {percent}, \"thresholds\""
-  Texts { ..texts, settings: texts.settings.replace(`"thresholds"`, setting) }
+// One cell of 1,000 residents is enough for a center.
+pub fn year(cut_cells: CutCells?, rows: [Text], villages: [Village]) -> Draft {
+  var draft = Draft { rows, villages, cut_cells }
+  draft.thresholds.center_population = 1000
+  draft
 }
 
 // Eastbank's boundary strays into Market Town's cell, as far west as `border`.
-pub fn with_stray_boundary(cut_cells: Str?, border: Int = 97, population: Int = 1000) -> Texts {
+pub fn with_stray_boundary(
+  cut_cells: CutCells?,
+  border: Int = 97,
+  population: Int = 1000,
+) -> Draft {
   year(
     cut_cells,
     ["0,0,{population},90,", "100,0,40,10,"],
@@ -63,36 +26,48 @@ pub fn with_stray_boundary(cut_cells: Str?, border: Int = 97, population: Int = 
 }
 
 // Mill Yard is an enclave inside one cell, and Reed Marsh overlaps a corner of Market Town.
-pub fn with_mill_yard() -> Texts {
-  yard = "[[210, 10], [230, 10], [230, 60], [210, 60], [210, 10]]"
+pub fn with_mill_yard() -> Draft {
+  yard = rectangle(210, 10, 230, 60)
   year(
-    "area",
+    :area,
     ["0,0,1000,90,", "100,0,200,80,", "200,0,50,10,", "300,0,30,10,"],
     [
       drawn(1, "Market Town", 5, across(0, 170)),
-      drawn(2, "Eastbank", 20, "{across(170, 330)}, {yard}"),
+      drawn(2, "Eastbank", 20, with_hole(across(170, 330), yard)),
       drawn(3, "Mill Yard", 20, yard),
-      drawn(4, "Reed Marsh", 60, "[[0, 99], [4, 99], [4, 200], [0, 200], [0, 99]]"),
+      drawn(4, "Reed Marsh", 60, rectangle(0, 99, 4, 200)),
     ],
   )
 }
 
 // The boundary runs from corner to corner of the second cell.
-pub fn with_diagonal(cut_cells: Str?) -> Texts {
+pub fn with_diagonal(cut_cells: CutCells?) -> Draft {
   year(
     cut_cells,
     ["0,0,1000,90,", "100,0,200,80,", "200,0,50,10,"],
     [
-      drawn(1, "Market Town", 5, "[[0, 0], [100, 0], [200, 100], [0, 100], [0, 0]]"),
-      drawn(2, "Eastbank", 20, "[[100, 0], [300, 0], [300, 100], [200, 100], [100, 0]]"),
+      drawn(1, "Market Town", 5, polygon([(0, 0), (100, 0), (200, 100), (0, 100)])),
+      drawn(2, "Eastbank", 20, polygon([(100, 0), (300, 0), (300, 100), (200, 100)])),
     ],
   )
 }
 
-pub fn with_wide_overlap() -> Texts {
+pub fn with_wide_overlap() -> Draft {
   year(
-    "area",
+    :area,
     ["700,0,1000,90,", "800,0,200,80,"],
     [drawn(1, "Market Town", 5, across(700, 731)), drawn(2, "Eastbank", 20, across(720, 900))],
   )
+}
+
+// The first of Market Town's two 500 m cells has this hole, which Millbrook should fill.
+pub const millbrook_hole = rectangle(100, 100, 400, 400)
+
+pub fn with_millbrook(shape: Polygon) -> Draft {
+  town = drawn(1, "Market Town", 5, with_hole(rectangle(0, 0, 1000, 500), millbrook_hole))
+  var draft =
+    year(:area, ["0,0,1000,90,", "500,0,1000,90,"], [town, drawn(2, "Millbrook", 20, shape)])
+  draft.cell_size = 500
+  draft.thresholds.center_density = 1000
+  draft
 }

@@ -2,13 +2,13 @@
 import random { Rng }
 import ./census { Census, Survey }
 import ./changes { Cause }
+import ./drafts
 import ./explanation
 import ./grid { CutCells, LeastShare }
 import ./input { InputError, Texts }
 import ./labels { Label }
 import ./maps { along_cell_edges, squares_at }
 import ./model { Outcome }
-import ./polygons { Polygon }
 import ./tables
 import ./thresholds { Thresholds }
 import ./townships { Township, random_least_share, random_township_with_margin }
@@ -27,10 +27,8 @@ fn csv_text(header: [Text], rows: [List<Text>], edit rng: Rng) -> Text {
   lines.map(line => columns.map(at => line[at]).join(",") + "\n").join("")
 }
 
-fn json_array(items: [Text]) -> Text { "[{items.join(", ")}]" }
-
 fn json_object(members: [(Text, Text)], edit rng: Rng) -> Text {
-  "\{" + shuffled(members, edit rng).map(((key, value)) => "\"{key}\": {value}").join(", ") + "}"
+  drafts.object(shuffled(members, edit rng))
 }
 
 // The command wants each kind of gap listed, so the ridges are forbidden by a width of 0.
@@ -50,20 +48,12 @@ fn thresholds_json(rules: Thresholds, edit rng: Rng) -> Text {
   json_object(members, edit rng)
 }
 
-fn meters(millimeters: Int) -> Text { (F64(millimeters) / 1000.0).to_fixed(3) }
-
-fn polygon_json(polygon: Polygon) -> Text {
-  json_array(polygon.rings.map(ring => {
-    json_array(ring.map(point => json_array([meters(point.x), meters(point.y)])))
-  }))
-}
-
 fn feature_json(village: Village, edit rng: Rng) -> Text {
-  parts = village.boundary.map(polygon_json)
+  parts = village.boundary.map(drafts.polygon_json)
   geometry: List<(Text, Text)> = if parts.size == 1 {
     [("type", `"Polygon"`), ("coordinates", parts[0])]
   } else {
-    [("type", `"MultiPolygon"`), ("coordinates", json_array(parts))]
+    [("type", `"MultiPolygon"`), ("coordinates", drafts.array(parts))]
   }
 
   properties = json_object([("id", "\"{village.id}\""), ("name", "\"{village.name}\"")], edit rng)
@@ -94,7 +84,7 @@ fn texts(survey: Survey, edit rng: Rng) -> Texts {
   Texts {
     settings: json_object(settings, edit rng),
     grid: csv_text(["x", "y", "population", "built_up_percent", "gap"], cells, edit rng),
-    boundaries: json_object([("features", json_array(shuffled(features, edit rng)))], edit rng),
+    boundaries: json_object([("features", drafts.array(shuffled(features, edit rng)))], edit rng),
     farm_shares: csv_text(["id", "farm_percent"], shares, edit rng),
   }
 }

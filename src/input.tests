@@ -1,6 +1,8 @@
 import random
+import ./drafts { Draft }
 import ./riverside
 import ./sample
+import ./shapes { across, rectangle }
 
 fn Texts.of(self, file: File) -> edit Text {
   match file {
@@ -58,7 +60,7 @@ test "a grid is accepted just if cell_size is the largest size that fits it" (se
 
   largest = if corners.size < 2 { cell_size } else { fitting[fitting.size - 1] }
   rows = corners.map(((x, y)) => "{x},{y},0,0,")
-  texts = Texts { ..riverside.year(cell_size: cell_size), grid: riverside.grid(rows) }
+  texts = Draft { ..riverside.year(), cell_size, rows }.texts()
   survey = read_survey(texts) catch e {
     expect largest != cell_size
     expect e.message.contains(
@@ -157,13 +159,13 @@ test "a village whose boundary is empty is refused" {
 }
 
 test "parse leaves a survey that classify refuses to it, even if a village lies on no cell" {
-  var texts = riverside.year()
-  texts.boundaries =
-    riverside.boundaries([("Town", [0, 0, 500, 100]), ("Eastbank", [0, 900, 9, 909])])
-  expect parse(texts) fails InputError { file: :boundaries, .. }
+  var year = riverside.year()
+  year.villages[0].boundary = [across(0, 500)]
+  year.villages[1].boundary = [rectangle(0, 900, 9, 909)]
+  expect parse(year.texts()) fails InputError { file: :boundaries, .. }
 
-  texts.grid.add("500,0,1,0,\n")
-  expect census.classify(parse(texts)) fails division.Unclaimed { .. }
+  year.rows.push("500,0,1,0,")
+  expect census.classify(parse(year.texts())) fails division.Unclaimed { .. }
 }
 
 // Changes one byte of one file, or truncates the file there.

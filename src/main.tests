@@ -1,12 +1,17 @@
 // These tests run the real main on a simulated machine.
 import random { Rng }
 import server/scenarios { CommandResult, run_command, start_command, write_file }
-import ./cut_years { across, drawn, rectangle, with_least_share, with_stray_boundary }
-import ./riverside
+import ./cut_years { millbrook_hole, with_millbrook, with_stray_boundary }
+import ./drafts { Draft, drawn }
+import ./riverside { banks, market_town, river, with_reed_marsh }
 import ./sample
+import ./shapes { across, in_millimeters, polygon, rectangle, with_hole }
+import ./thresholds { Thresholds }
 import ./units { Percent }
 
-fn write_year(year: Str, texts: Texts) {
+fn write_year(year: Str, draft: Draft) { write_texts(year, draft.texts()) }
+
+fn write_texts(year: Str, texts: Texts) {
   write_file("{year}/settings.json", texts.settings)
   write_file("{year}/grid.csv", texts.grid)
   write_file("{year}/boundaries.geojson", texts.boundaries)
@@ -15,13 +20,13 @@ fn write_year(year: Str, texts: Texts) {
 
 fn with_sample(scene: fn()) {
   scenarios.run(main, autostart: false, () => {
-    write_year("2025", sample.texts())
-    write_year("2026", sample.later_texts())
+    write_texts("2025", sample.texts())
+    write_texts("2026", sample.later_texts())
     scene()
   })
 }
 
-fn run_on(year: Texts, command: Str) -> CommandResult {
+fn run_on(year: Draft, command: Str) -> CommandResult {
   write_year("year", year)
   run_command(command)
 }
@@ -153,7 +158,7 @@ test "a reader that goes away ends the tool with 141" with scenarios {
 test "a cell_size that is too small is refused, with the size that fits" with scenarios {
   scenarios.run(main, autostart: false, () => {
     for cell_size in [50, 30] {
-      expect run_on(riverside.year(cell_size: cell_size), "classify year") == complains(
+      expect run_on(Draft { ..riverside.year(), cell_size }, "classify year") == complains(
         1,
         "year/settings.json: cell_size is {cell_size}, but the grid's cells all line up at 100. "
           + "If {cell_size} is right, list an empty cell beside another",
@@ -164,20 +169,22 @@ test "a cell_size that is too small is refused, with the size that fits" with sc
 
 test "a grid in which no cells touch is accepted, if no larger size fits it" with scenarios {
   scenarios.run(main, autostart: false, () => {
-    grid = riverside.grid(["0,0,2000,90,", "200,0,100,60,", "400,300,50,60,"])
-    boundaries =
-      riverside.boundaries([("Town", [0, 0, 200, 100]), ("Eastbank", [200, 0, 500, 400])])
-    expect run_on(Texts { ..riverside.year(), grid, boundaries }, "classify year")
-      == eastbank_is("rural,not_connected,150,0,20")
+    var year = Draft {
+      ..riverside.year(),
+      rows: ["0,0,2000,90,", "200,0,100,60,", "400,300,50,60,"],
+    }
+
+    year.villages[1].boundary = [rectangle(200, 0, 500, 400)]
+    expect run_on(year, "classify year") == eastbank_is("rural,not_connected,150,0,20")
   })
 }
 
 test "a sparse grid that is right is accepted once it lists an empty cell beside another"
     with scenarios {
   scenarios.run(main, autostart: false, () => {
-    var year = Texts { ..riverside.year(), grid: riverside.grid(["0,0,2000,90,", "400,0,50,60,"]) }
+    var year = Draft { ..riverside.year(), rows: ["0,0,2000,90,", "400,0,50,60,"] }
     expect run_on(year, "totals year").stderr.contains("all line up at 400.")
-    year.grid.add("100,0,0,0,\n")
+    year.rows.push("100,0,0,0,")
     expect run_on(year, "totals year").stdout.ends_with("all,2,2050\n")
   })
 }
@@ -185,16 +192,16 @@ test "a sparse grid that is right is accepted once it lists an empty cell beside
 test "a forbidden motorway isn't crossed, however paved, unless someone lives on it"
     with scenarios {
   scenarios.run(main, autostart: false, () => {
-    expect run_on(riverside.year("0,80,motorway", `"motorway": 0`), "classify year")
+    expect run_on(riverside.year("0,80,motorway", [("motorway", 0)]), "classify year")
       == eastbank_is("rural,not_connected,150,0,20")
-    expect run_on(riverside.year("1,80,motorway", `"motorway": 0`), "classify year")
+    expect run_on(riverside.year("1,80,motorway", [("motorway", 0)]), "classify year")
       == eastbank_is("urban,connected,151,151,20")
   })
 }
 
 test "a paved motorway that is permitted is bridged, and shown in the chain" with scenarios {
   scenarios.run(main, autostart: false, () => {
-    expect run_on(riverside.year("0,80,motorway", `"motorway": 100`), "explain year 2")
+    expect run_on(riverside.year("0,80,motorway", [("motorway", 100)]), "explain year 2")
       == prints("""
         Eastbank (2) is urban: enough residents are connected, and few enough farm.
 
@@ -214,16 +221,12 @@ test "a paved motorway that is permitted is bridged, and shown in the chain" wit
 // Northfield is reached through residents with no building, and then a little building with none.
 test "at a built_up_percent of 0, bare land connects nobody, listed or not" with scenarios {
   scenarios.run(main, autostart: false, () => {
-    var year = riverside.year("0,0,", built_up_percent: 0)
-    year.grid.add("0,100,10,0,\n0,200,0,0.5,\n0,300,30,0,\n")
-    year.farm_shares.add("3,20\n")
-    year.boundaries = riverside.boundaries([
-      ("Town", [0, 0, 200, 100]),
-      ("Eastbank", [200, 0, 500, 100]),
-      ("Northfield", [0, 100, 200, 400]),
-    ])
-    for grid in [year.grid, year.grid.replace("\n200,0,0,0,\n", "\n")] {
-      expect run_on(Texts { ..year, grid }, "classify year") == prints("""
+    var year = riverside.year("0,0,")
+    year.thresholds.built_up_percent = 0
+    year.rows.extend(["0,100,10,0,", "0,200,0,0.5,", "0,300,30,0,"])
+    year.villages.push(drawn(3, "Northfield", 20, rectangle(0, 100, 200, 400)))
+    for rows in [year.rows, year.rows.filter(row => row != "200,0,0,0,")] {
+      expect run_on(Draft { ..year, rows }, "classify year") == prints("""
         id,name,label,reason,residents,connected,farm_percent
         1,Town,urban,connected,2000,2000,5
         2,Eastbank,rural,not_connected,150,0,20
@@ -236,7 +239,7 @@ test "at a built_up_percent of 0, bare land connects nobody, listed or not" with
 test "compare refuses a renamed gap, until the earlier settings name it too" with scenarios {
   scenarios.run(main, autostart: false, () => {
     write_year("earlier", riverside.year())
-    write_year("later", riverside.year("0,0,canal", `"canal": 200`))
+    write_year("later", riverside.year("0,0,canal", [("canal", 200)]))
     expect run_command("compare earlier later{each("", " --totals")}") == complains(
       1,
       `the later grid uses the gap "canal", which only the later settings name. `
@@ -244,8 +247,8 @@ test "compare refuses a renamed gap, until the earlier settings name it too" wit
     )
 
     // The later grid has no railway, so the earlier settings needn't name that.
-    write_year("earlier", riverside.year(gap_meters: `"river": 200, "canal": 200`))
-    write_year("later", riverside.year("0,0,canal", `"canal": 200, "railway": 100`))
+    write_year("earlier", riverside.year(gap_meters: [("river", 200), ("canal", 200)]))
+    write_year("later", riverside.year("0,0,canal", [("canal", 200), ("railway", 100)]))
     expect run_command("compare earlier later") == prints("""
       id,name,earlier_label,later_label,causes,earlier_residents,by_growth,by_boundaries,later_residents
       1,Town,urban,urban,,2000,0,0,2000
@@ -276,7 +279,7 @@ test "by area, an overlap of more than a tenth of a cell is refused" with scenar
 test "by area, a chain goes by the largest shares, and ends in the village" with scenarios {
   scenarios.run(main, autostart: false, () => {
     rows: List<Text> = ["0,0,1000,90,", "100,0,200,80,", "200,0,100,60,", "300,0,50,10,"]
-    year = cut_years.year("area", rows, [
+    year = cut_years.year(:area, rows, [
       drawn(1, "Market Town", 5, across(0, 130)),
       drawn(2, "Eastbank", 20, across(130, 270)),
       drawn(3, "Willow Ford", 25, across(270, 400)),
@@ -304,8 +307,8 @@ test "by area, compare tells growth from shares that moved and land that was gai
     before: List<Text> = [
       "0,0,1000,90,", "100,0,200,80,", "200,0,50,10,", "300,0,30,10,", "0,100,20,10,",
     ]
-    town = "[[0, 0], [170, 0], [170, 100], [100, 100], [100, 140], [0, 140], [0, 0]]"
-    write_year("earlier", cut_years.year("area", before, [
+    town = polygon([(0, 0), (170, 0), (170, 100), (100, 100), (100, 140), (0, 140)])
+    write_year("earlier", cut_years.year(:area, before, [
       drawn(1, "Market Town", 5, town),
       drawn(2, "Eastbank", 20, across(170, 330)),
     ]))
@@ -314,8 +317,8 @@ test "by area, compare tells growth from shares that moved and land that was gai
       "0,0,1000,90,", "100,0,280,80,", "200,0,50,10,", "300,0,80,10,", "0,100,26,10,",
       "100,100,150,10,",
     ]
-    write_year("later", cut_years.year("area", after, [
-      drawn(1, "Market Town", 5, "[[0, 0], [130, 0], [130, 150], [0, 150], [0, 0]]"),
+    write_year("later", cut_years.year(:area, after, [
+      drawn(1, "Market Town", 5, rectangle(0, 0, 130, 150)),
       drawn(2, "Eastbank", 20, across(130, 380)),
     ]))
 
@@ -330,11 +333,11 @@ test "by area, compare tells growth from shares that moved and land that was gai
 test "compare refuses years whose cut_cells differ" with scenarios {
   scenarios.run(main, autostart: false, () => {
     write_year("earlier", cut_years.with_diagonal(none))
-    write_year("later", cut_years.with_diagonal("area"))
+    write_year("later", cut_years.with_diagonal(:area))
     expect run_command("compare earlier later")
       == complains(1, `cut_cells is "midpoint" in the earlier year, but "area" in the later one`)
 
-    write_year("later", cut_years.with_diagonal("midpoint"))
+    write_year("later", cut_years.with_diagonal(:midpoint))
     expect run_command("compare earlier later").exit_code == 0
   })
 }
@@ -366,21 +369,22 @@ test "by midpoint, cuts shows the shares, and all the residents in one village" 
 
 test "cuts goes by rows and then by ids as text, and leaves out empty cells" with scenarios {
   scenarios.run(main, autostart: false, () => {
-    elm = "[[45, 0], [100, 0], [100, 100], [96, 100], [96, 200], [48, 200], [48, 100], [45, 100], "
-      + "[45, 0]]"
+    elm = polygon([
+      (45, 0),
+      (100, 0),
+      (100, 100),
+      (96, 100),
+      (96, 200),
+      (48, 200),
+      (48, 100),
+      (45, 100),
+    ])
+    ash = polygon([(0, 0), (55, 0), (55, 100), (46, 100), (46, 200), (0, 200)])
+    oak = rectangle(96, 100, 150, 200)
     year = cut_years.year(
-      "area",
+      :area,
       ["0,100,10,10,", "100,100,0,0,", "0,0,7,10,"],
-      [
-        drawn(9, "Elm", 40, elm),
-        drawn(
-          10,
-          "Ash",
-          40,
-          "[[0, 0], [55, 0], [55, 100], [46, 100], [46, 200], [0, 200], [0, 0]]",
-        ),
-        drawn(11, "Oak", 40, "[[96, 100], [150, 100], [150, 200], [96, 200], [96, 100]]"),
-      ],
+      [drawn(9, "Elm", 40, elm), drawn(10, "Ash", 40, ash), drawn(11, "Oak", 40, oak)],
     )
     expect run_on(year, "cuts year") == prints("""
       x,y,population,id,name,area_percent,residents
@@ -395,11 +399,11 @@ test "cuts goes by rows and then by ids as text, and leaves out empty cells" wit
 
 test "cuts shows a village that gets a cell by its midpoint, with no share" with scenarios {
   scenarios.run(main, autostart: false, () => {
-    lane = across(0, 100).replace("[0,", "[49.9,").replace("[100,", "[50.1,")
+    lane = in_millimeters([(49_900, 0), (50_100, 0), (50_100, 100_000), (49_900, 100_000)])
     year = cut_years.year(
-      "midpoint",
+      :midpoint,
       ["0,0,7,10,"],
-      [drawn(1, "Lane", 40, lane), drawn(2, "Elm", 40, "{across(0, 100)}, {lane}")],
+      [drawn(1, "Lane", 40, lane), drawn(2, "Elm", 40, with_hole(across(0, 100), lane))],
     )
     expect run_on(year, "cuts year") == prints("""
       x,y,population,id,name,area_percent,residents
@@ -415,14 +419,14 @@ test "cuts refuses just what classify refuses" with scenarios {
     expect run_on(year, "cuts year")
       == complains(1, "year: villages 1 and 2 both cover the cell at (700, 0)")
 
-    year.settings = year.settings.replace("area", "midpoint")
+    year.cut_cells = :midpoint
     expect run_on(year, "cuts year") == prints("""
       x,y,population,id,name,area_percent,residents
       700,0,1000,1,Market Town,31,0
       700,0,1000,2,Eastbank,80,1000
       """)
 
-    expect run_on(Texts { ..cut_years.with_mill_yard(), settings: year.settings }, "cuts year")
+    expect run_on(Draft { ..cut_years.with_mill_yard(), cut_cells: :midpoint }, "cuts year")
       == complains(1, "year: the cell at (300, 0) has residents, but is outside every village")
   })
 }
@@ -430,16 +434,16 @@ test "cuts refuses just what classify refuses" with scenarios {
 test "a sliver of a town's cell doesn't make an empty village urban" with scenarios {
   scenarios.run(main, autostart: false, () => {
     year = cut_years.year(
-      "area",
+      :area,
       ["0,0,1000,90,", "100,0,0,0,"],
       [drawn(1, "Market Town", 5, across(0, 98)), drawn(2, "Reed Marsh", 20, across(98, 200))],
     )
-    expect run_on(with_least_share("5", year), "classify year") == prints("""
+    expect run_on(year.with_least_share("5"), "classify year") == prints("""
       id,name,label,reason,residents,connected,farm_percent
       1,Market Town,urban,connected,1000,1000,5
       2,Reed Marsh,rural,no_residents,0,0,20
       """)
-    expect run_on(each(year, with_least_share("0", year)), "classify year") == prints("""
+    expect run_on(each(year, year.with_least_share("0")), "classify year") == prints("""
       id,name,label,reason,residents,connected,farm_percent
       1,Market Town,urban,connected,980,980,5
       2,Reed Marsh,urban,connected,20,20,20
@@ -450,13 +454,13 @@ test "a sliver of a town's cell doesn't make an empty village urban" with scenar
 test "cuts lists a sliver with no residents" with scenarios {
   scenarios.run(main, autostart: false, () => {
     var elm = drawn(2, "Elm", 20, across(60, 96))
-    elm.polygons.push(across(195, 200))
+    elm.boundary.push(across(195, 200))
     year = cut_years.year(
-      "area",
+      :area,
       ["0,0,101,90,", "100,0,200,90,"],
       [drawn(1, "Ash", 5, across(0, 60)), elm, drawn(3, "Oak", 20, across(96, 195))],
     )
-    expect run_on(with_least_share("5", year), "cuts year") == prints("""
+    expect run_on(year.with_least_share("5"), "cuts year") == prints("""
       x,y,population,id,name,area_percent,residents
       0,0,101,1,Ash,60,63
       0,0,101,2,Elm,36,38
@@ -470,7 +474,7 @@ test "cuts lists a sliver with no residents" with scenarios {
 test "one square can make a share a sliver" with scenarios {
   scenarios.run(main, autostart: false, () => {
     year = cut_years.year(
-      "area",
+      :area,
       ["0,0,400,90,"],
       [
         drawn(1, "Ash", 5, rectangle(0, 0, 100, 90)),
@@ -478,7 +482,7 @@ test "one square can make a share a sliver" with scenarios {
         drawn(3, "Oak", 20, rectangle(0, 97, 83, 100)),
       ],
     )
-    expect run_on(with_least_share("2.5", year), "cuts year") == prints("""
+    expect run_on(year.with_least_share("2.5"), "cuts year") == prints("""
       x,y,population,id,name,area_percent,residents
       0,0,400,1,Ash,90,389
       0,0,400,2,Elm,2.5,11
@@ -489,24 +493,23 @@ test "one square can make a share a sliver" with scenarios {
 
 test "a sliver gives no chain" with scenarios {
   scenarios.run(main, autostart: false, () => {
-    expect run_on(with_least_share("5", with_stray_boundary("area")), "explain year 2")
-      == prints("""
-        Eastbank (2) is rural: no residents are connected, and it isn't urban by itself.
+    expect run_on(with_stray_boundary(:area).with_least_share("5"), "explain year 2") == prints("""
+      Eastbank (2) is rural: no residents are connected, and it isn't urban by itself.
 
-                    has     urban   urban by itself  fringe
-        residents   40              >= 5000
-        connected   0 (0%)  >= 60%                   >= 20%
-        farm share  20%     <= 30%  <= 10%
+                  has     urban   urban by itself  fringe
+      residents   40              >= 5000
+      connected   0 (0%)  >= 60%                   >= 20%
+      farm share  20%     <= 30%  <= 10%
 
-        No chain leads from a qualifying center to any of its residents.
-        """)
+      No chain leads from a qualifying center to any of its residents.
+      """)
   })
 }
 
 test "compare gives a sliver nobody at any step" with scenarios {
   scenarios.run(main, autostart: false, () => {
-    write_year("earlier", with_least_share("5", with_stray_boundary("area")))
-    write_year("later", with_least_share("5", with_stray_boundary("area", 96, 1100)))
+    write_year("earlier", with_stray_boundary(:area).with_least_share("5"))
+    write_year("later", with_stray_boundary(:area, 96, 1100).with_least_share("5"))
     expect run_command("compare earlier later") == prints("""
       id,name,earlier_label,later_label,causes,earlier_residents,by_growth,by_boundaries,later_residents
       1,Market Town,urban,urban,,1000,100,0,1100
@@ -517,12 +520,12 @@ test "compare gives a sliver nobody at any step" with scenarios {
 
 test "compare refuses years whose least_share_percent differ" with scenarios {
   scenarios.run(main, autostart: false, () => {
-    later = with_stray_boundary("area", 96, 1100)
-    write_year("earlier", with_stray_boundary("area"))
-    write_year("later", with_least_share("0.0", later))
+    later = with_stray_boundary(:area, 96, 1100)
+    write_year("earlier", with_stray_boundary(:area))
+    write_year("later", later.with_least_share("0.0"))
     expect run_command("compare earlier later").exit_code == 0
 
-    write_year("later", with_least_share("5", later))
+    write_year("later", later.with_least_share("5"))
     refusal = "least_share_percent is 0 in the earlier year, but 5 in the later one"
     expect run_command("compare earlier later") == complains(1, refusal)
 
@@ -536,18 +539,17 @@ test "compare refuses years whose least_share_percent differ" with scenarios {
 
 test "least_share_percent is refused in a year that goes by midpoint" with scenarios {
   scenarios.run(main, autostart: false, () => {
-    expect run_on(with_least_share("5", with_stray_boundary("midpoint")), "totals year")
-      == complains(
-        1,
-        `year/settings.json: least_share_percent must be 0 unless cut_cells is "area"`,
-      )
+    expect run_on(with_stray_boundary(:midpoint).with_least_share("5"), "totals year") == complains(
+      1,
+      `year/settings.json: least_share_percent must be 0 unless cut_cells is "area"`,
+    )
   })
 }
 
 test "slivers count toward an overlap" with scenarios {
   scenarios.run(main, autostart: false, () => {
     year = cut_years.year(
-      "area",
+      :area,
       ["0,0,0,0,", "100,0,100,90,"],
       [
         drawn(1, "Ash", 5, across(0, 200)),
@@ -555,20 +557,10 @@ test "slivers count toward an overlap" with scenarios {
         drawn(3, "Oak", 20, rectangle(100, 94, 190, 200)),
       ],
     )
-    expect run_on(with_least_share("10", year), "totals year")
+    expect run_on(year.with_least_share("10"), "totals year")
       == complains(1, "year: villages 1 and 3 both cover the cell at (100, 0)")
   })
 }
-
-// Market Town is a center on the first two cells of a row, and Eastbank reaches as far as `east`.
-fn market_town(rows: [Text], east: Int = 400) -> Texts {
-  boundaries =
-    riverside.boundaries([("Market Town", [0, 0, 200, 100]), ("Eastbank", [200, 0, east, 100])])
-  Texts { ..riverside.year(), grid: riverside.grid(rows), boundaries }
-}
-
-const banks: List<Text> = ["0,0,1000,90,", "100,0,1000,90,", "300,0,150,60,"]
-const river: List<Text> = ["200,0,0,0,river"]
 
 fn unlisted_gap_refusal(corner: Str, kind: Str) -> CommandResult {
   complains(
@@ -620,7 +612,7 @@ test "built-up shares that look like fractions get a warning" with scenarios {
 
 test "farm shares that look like fractions get a warning" with scenarios {
   scenarios.run(main, autostart: false, () => {
-    year = Texts { ..market_town(banks + river), farm_shares: "id,farm_percent\n1,0.05\n2,0.42\n" }
+    year = market_town(banks + river).with_farm_shares([0.05, 0.42])
     table = prints("""
       id,name,label,reason,residents,connected,farm_percent
       1,Market Town,urban,connected,2000,2000,0.05
@@ -648,20 +640,18 @@ fn write_doubtful_year(folder: Str, edit rng: Rng) -> (Census, Text) {
   kinds: List<Text> = ["Road", "canal", "river"]
   widths = Map.of(kinds, kind => (kind, [0, 1, 99, 100, 101][rng.below(5)]))
   gaps = List.filled_by(4, _ => kinds.get(rng.below(5)) else "")
-  var permitted = widths.map((kind, width) => "\"{kind}\": {width}")
+  var permitted = widths.map((kind, width) => (kind, u32(width)))
   rng.shuffle(edit permitted)
   rows = List.filled_by(4, at => "{at * 100},0,{rng.below(2) * 1000},{built_up[at]},{gaps[at]}")
-  year = Texts {
-    ..market_town(rows),
-    farm_shares: "id,farm_percent\n1,{farms[0]}\n2,{farms[1]}\n",
-    settings: """
-      \{"cell_size": 100, "thresholds": \{
-        "gap_meters": \{{permitted.join(", ")}}, "center_density": 30000, "center_population": 1500,
-        "urban_percent": {max(limits[0], limits[1])}, "fringe_percent": {min(limits[0], limits[1])},
-        "built_up_percent": {limits[2]}, "urban_farm_percent": {limits[3]},
-        "standalone_population": 5000, "standalone_farm_percent": {limits[4]}
-      }}
-      """,
+  var year = market_town(rows).with_farm_shares(farms)
+  year.thresholds = Thresholds {
+    ..year.thresholds,
+    gap_meters: Map.of_pairs(permitted),
+    urban_percent: max(limits[0], limits[1]),
+    fringe_percent: min(limits[0], limits[1]),
+    built_up_percent: limits[2],
+    urban_farm_percent: limits[3],
+    standalone_farm_percent: limits[4],
   }
 
   var expected = ""
@@ -680,7 +670,7 @@ fn write_doubtful_year(folder: Str, edit rng: Rng) -> (Census, Text) {
   }
 
   write_year(folder, year)
-  (census.classify(input.parse(year)), expected)
+  (census.classify(input.parse(year.texts())), expected)
 }
 
 test "every command warns of just its years' slips, and prints the same table" (seed: u64)
@@ -705,9 +695,8 @@ test "every command warns of just its years' slips, and prints the same table" (
 
 test "a command that is refused prints no warning" with scenarios {
   scenarios.run(main, autostart: false, () => {
-    farm_shares = "id,farm_percent\n1,0.05\n2,0.42\n"
-    write_year("earlier", Texts { ..market_town(banks + river), farm_shares })
-    write_year("later", Texts { ..market_town(banks), farm_shares })
+    write_year("earlier", market_town(banks + river).with_farm_shares([0.05, 0.42]))
+    write_year("later", market_town(banks).with_farm_shares([0.05, 0.42]))
     expect run_command("explain earlier 3") == complains(1, "there's no village 3")
     expect run_command("compare earlier later") == unlisted_gap_refusal("(200, 0)", "river")
   })
@@ -721,45 +710,21 @@ fn off_grid_refusal(year: Str, village: Str) -> CommandResult {
   )
 }
 
-const in_degrees = "[[116.1, 30.1], [116.103, 30.1], [116.103, 30.103], [116.1, 30.103]]"
-
-// Millbrook should fill a hole in the first of Market Town's two 500 m cells.
-fn with_millbrook(rings: Str) -> Texts {
-  town = "{rectangle(0, 0, 1000, 500)}, {rectangle(100, 100, 400, 400)}"
-  year = cut_years.year(
-    "area",
-    ["0,0,1000,90,", "500,0,1000,90,"],
-    [drawn(1, "Market Town", 5, town), drawn(2, "Millbrook", 20, rings)],
-  )
-  settings = year.settings.replace(`"cell_size": 100`, `"cell_size": 500`).replace("30000", "1000")
-  Texts { ..year, settings }
-}
+const in_degrees =
+  in_millimeters([(116_100, 30_100), (116_103, 30_100), (116_103, 30_103), (116_100, 30_103)])
 
 test "a village whose shape is broken is refused" with scenarios {
   scenarios.run(main, autostart: false, () => {
-    ring = rectangle(100, 100, 400, 400)
-    expect run_on(with_millbrook(ring), "classify year").stdout
+    expect run_on(with_millbrook(millbrook_hole), "classify year").stdout
       .ends_with("2,Millbrook,urban,connected,360,360,20\n")
 
-    bent_line = "[[100, 100], [400, 150], [350, 400], [400, 150], [100, 100]]"
-    for rings in [in_degrees, "{ring}, {ring}", bent_line] {
-      expect run_on(with_millbrook(rings), "classify year")
+    bent_line = polygon([(100, 100), (400, 150), (350, 400), (400, 150)])
+    listed_twice = with_hole(millbrook_hole, millbrook_hole)
+    for shape in [in_degrees, listed_twice, bent_line] {
+      expect run_on(with_millbrook(shape), "classify year")
         == off_grid_refusal("year", "2 (Millbrook)")
     }
   })
-}
-
-// Reed Marsh has a corner of the empty cell to the north of Market Town, and not its midpoint.
-fn with_reed_marsh(rows: [Text]) -> Texts {
-  Texts {
-    ..market_town(rows),
-    boundaries: riverside.boundaries([
-      ("Market Town", [0, 0, 200, 100]),
-      ("Eastbank", [200, 0, 400, 100]),
-      ("Reed Marsh", [0, 100, 30, 130]),
-    ]),
-    farm_shares: "id,farm_percent\n1,5\n2,20\n3,60\n",
-  }
 }
 
 test "an empty village is accepted once one of its cells is listed" with scenarios {
@@ -777,10 +742,10 @@ test "an empty village is accepted once one of its cells is listed" with scenari
 
 test "a sliver is enough to lie on a cell, and so is a midpoint with no share" with scenarios {
   scenarios.run(main, autostart: false, () => {
-    on_one_square = "[[102, 102], [103, 102], [103, 103], [102, 103]]"
+    on_one_square = rectangle(102, 102, 103, 103)
     on_the_midpoint = rectangle(249, 249, 251, 251)
-    for rings in [on_one_square, on_the_midpoint] {
-      expect run_on(with_least_share("5", with_millbrook(rings)), "classify year").stdout
+    for shape in [on_one_square, on_the_midpoint] {
+      expect run_on(with_millbrook(shape).with_least_share("5"), "classify year").stdout
         .ends_with("2,Millbrook,rural,no_residents,0,0,20\n")
     }
   })
@@ -788,9 +753,8 @@ test "a sliver is enough to lie on a cell, and so is a midpoint with no share" w
 
 test "every command refuses a village that lies on no cell, and prints no warning" with scenarios {
   scenarios.run(main, autostart: false, () => {
-    farm_shares = "id,farm_percent\n1,0.05\n2,0.42\n"
-    write_year("good", Texts { ..with_millbrook(rectangle(100, 100, 400, 400)), farm_shares })
-    write_year("bad", Texts { ..with_millbrook(in_degrees), farm_shares })
+    write_year("good", with_millbrook(millbrook_hole).with_farm_shares([0.05, 0.42]))
+    write_year("bad", with_millbrook(in_degrees).with_farm_shares([0.05, 0.42]))
     for command in [
       "classify bad",
       "totals bad",
@@ -812,11 +776,11 @@ test "every older refusal goes before that of a village that lies on no cell" wi
     expect run_command("compare bad later")
       == complains(2, "later/settings.json: no such file or folder")
 
-    write_year("later", with_least_share("5", year))
+    write_year("later", year.with_least_share("5"))
     expect run_command("compare bad later")
       == complains(1, "least_share_percent is 0 in the earlier year, but 5 in the later one")
 
-    write_year("later", Texts { ..year, settings: year.settings.replace("area", "midpoint") })
+    write_year("later", Draft { ..year, cut_cells: :midpoint })
     for command in ["classify later", "compare bad later"] {
       expect run_command(command)
         == complains(1, "later: the cell at (0, 0) has residents, but is outside every village")
@@ -835,17 +799,14 @@ test "a village may lie on no cell in a comparison's inner steps" with scenarios
 test "a cell's largest share is never a sliver, and nor is one that ties with it" with scenarios {
   scenarios.run(main, autostart: false, () => {
     var town = drawn(1, "Market Town", 5, across(0, 120))
-    town.polygons.push(rectangle(0, 100, 10, 200))
+    town.boundary.push(rectangle(0, 100, 10, 200))
     var marsh = drawn(2, "Reed Marsh", 20, across(198, 400))
-    marsh.polygons.push(rectangle(20, 100, 23, 200))
-    year = with_least_share(
-      "25",
-      cut_years.year(
-        "area",
-        ["0,0,1500,90,", "100,0,200,60,", "0,100,101,60,"],
-        [town, marsh, drawn(3, "Eastbank", 20, rectangle(10, 100, 20, 200))],
-      ),
-    )
+    marsh.boundary.push(rectangle(20, 100, 23, 200))
+    year = cut_years.year(
+      :area,
+      ["0,0,1500,90,", "100,0,200,60,", "0,100,101,60,"],
+      [town, marsh, drawn(3, "Eastbank", 20, rectangle(10, 100, 20, 200))],
+    ).with_least_share("25")
     expect run_on(year, "cuts year") == prints("""
       x,y,population,id,name,area_percent,residents
       100,0,200,1,Market Town,20,200
@@ -865,13 +826,14 @@ fn width_warning(year: Str, kind: Str, width: Int, cell_size: Int) -> Text {
 
 test "a permitted width that is below cell_size gets a warning" with scenarios {
   scenarios.run(main, autostart: false, () => {
-    year = Texts {
-      ..riverside.year(cell_size: 500),
-      grid: riverside.grid(["0,0,9000,90,", "500,0,0,0,river", "1000,0,400,60,"]),
-      boundaries: riverside.boundaries([
-        ("Market Town", [0, 0, 500, 500]),
-        ("Eastbank", [500, 0, 1500, 500]),
-      ]),
+    year = Draft {
+      ..riverside.year(),
+      cell_size: 500,
+      rows: ["0,0,9000,90,", "500,0,0,0,river", "1000,0,400,60,"],
+      villages: [
+        drawn(1, "Market Town", 5, rectangle(0, 0, 500, 500)),
+        drawn(2, "Eastbank", 20, rectangle(500, 0, 1500, 500)),
+      ],
     }
 
     table = prints("""
@@ -886,7 +848,9 @@ test "a permitted width that is below cell_size gets a warning" with scenarios {
 
 test "a warning is one line, even if its kind of gap has a line break" with scenarios {
   scenarios.run(main, autostart: false, () => {
-    expect run_on(riverside.year("0,0,\"wide\nriver\"", `"wide\nriver": 50`), "totals year").stderr
-      == width_warning("year", "wide\u{FFFD}river", 50, 100)
+    expect run_on(
+      riverside.year("0,0,\"wide\nriver\"", [("wide\nriver", 50)]),
+      "totals year",
+    ).stderr == width_warning("year", "wide\u{FFFD}river", 50, 100)
   })
 }

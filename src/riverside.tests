@@ -1,49 +1,33 @@
-// The files of a township of five cells in a row. Town is a center on the first two, and Eastbank
-// has the rest. Its residents live on the last two, so the middle cell decides its label.
-import ./input { Texts }
+// Small townships on either side of a river, with boundaries that run along the edges of cells.
+import ./drafts { Draft, drawn }
+import ./shapes { across, rectangle }
 
-// `middle` is that cell's population, built-up share and gap.
-pub fn year(
-  middle: Str = "0,0,river",
-  gap_meters: Str = `"river": 200`,
-  built_up_percent: Int = 50,
-  cell_size: Int = 100,
-) -> Texts {
-  Texts {
-    settings: """
-      \{"cell_size": {cell_size}, "thresholds": \{
-        "built_up_percent": {built_up_percent}, "gap_meters": \{{gap_meters}},
-        "center_density": 30000, "center_population": 1500,
-        "urban_percent": 60, "urban_farm_percent": 30, "fringe_percent": 20,
-        "standalone_population": 5000, "standalone_farm_percent": 10
-      }}
-      """,
-    grid: grid([
-      "0,0,1000,90,",
-      "100,0,1000,90,",
-      "200,0,{middle}",
-      "300,0,100,60,",
-      "400,0,50,60,",
-    ]),
-    boundaries: boundaries([("Town", [0, 0, 200, 100]), ("Eastbank", [200, 0, 500, 100])]),
-    farm_shares: "id,farm_percent\n1,5\n2,20\n",
+// Five cells in a row. Town is a center on the first two, and Eastbank has the rest. Its residents
+// live on the last two, so the middle cell decides its label. `middle` is that cell's population,
+// built-up share and gap.
+pub fn year(middle: Str = "0,0,river", gap_meters: [(Text, u32)] = [("river", 200)]) -> Draft {
+  var draft = Draft {
+    rows: ["0,0,1000,90,", "100,0,1000,90,", "200,0,{middle}", "300,0,100,60,", "400,0,50,60,"],
+    villages: [drawn(1, "Town", 5, across(0, 200)), drawn(2, "Eastbank", 20, across(200, 500))],
   }
+
+  draft.thresholds.gap_meters = Map.of_pairs(gap_meters)
+  draft
 }
 
-pub fn grid(rows: [Text]) -> Text {
-  "x,y,population,built_up_percent,gap\n" + rows.map(row => "{row}\n").join("")
+// Rows for `market_town`.
+pub const banks: List<Text> = ["0,0,1000,90,", "100,0,1000,90,", "300,0,150,60,"]
+pub const river: List<Text> = ["200,0,0,0,river"]
+
+// Market Town has the first two cells of a row, and Eastbank reaches as far as `east`.
+pub fn market_town(rows: [Text], east: Int = 400) -> Draft {
+  town = drawn(1, "Market Town", 5, across(0, 200))
+  Draft { ..year(), rows, villages: [town, drawn(2, "Eastbank", 20, across(200, east))] }
 }
 
-// Each village is a name, and its west, south, east and north edges. The ids count from 1.
-pub fn boundaries(villages: [(Str, [Int; 4])]) -> Text {
-  features = List.filled_by(villages.size, at => {
-    (name, [west, south, east, north]) = villages[at]
-    ring = [[west, south], [east, south], [east, north], [west, north], [west, south]]
-    """
-      \{"type": "Feature", "properties": \{"id": "{at + 1}", "name": "{name}"},
-        "geometry": \{"type": "Polygon", "coordinates": [{ring}]}}
-      """
-  })
-
-  "\{\"type\": \"FeatureCollection\", \"features\": [{features.join(", ")}]}"
+// Reed Marsh has a corner of the empty cell to the north of Market Town, and not its midpoint.
+pub fn with_reed_marsh(rows: [Text]) -> Draft {
+  var draft = market_town(rows)
+  draft.villages.push(drawn(3, "Reed Marsh", 60, rectangle(0, 100, 30, 130)))
+  draft
 }

@@ -13,3 +13,12 @@ pub fn rectangle(west: Int, south: Int, east: Int, north: Int) -> Polygon {
 
 // A rectangle that is as high as the first row of 100 m cells.
 pub fn across(west: Int, east: Int) -> Polygon { rectangle(west, 0, east, 100) }
+
+pub fn with_hole(outline: Polygon, hole: Polygon) -> Polygon {
+  Polygon { rings: outline.rings + hole.rings }
+}
+
+// For a shape that whole meters can't give.
+pub fn in_millimeters(points: [(Int, Int)]) -> Polygon {
+  Polygon { rings: [points.map(((x, y)) => Point { x, y })] }
+}
