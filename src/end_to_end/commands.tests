@@ -1,8 +1,8 @@
 // Runs the real main on a simulated machine, which is new for each command.
 import server/scenarios { CommandResult, run_command, write_file }
-import ./drafts { Draft }
-import ./input { Texts }
-import ./main
+import ../drafts { Draft }
+import ../input { Texts }
+import ../main
 
 // Each of `years` is a folder's name, and its files.
 pub fn on_machine(years: [(Str, Texts)], scene: fn()) {
@@ -38,4 +38,20 @@ pub fn prints(lines: Str) -> CommandResult { CommandResult { stdout: "{lines}\n"
 
 pub fn complains(exit_code: Int, message: Str) -> CommandResult {
   CommandResult { exit_code, stderr: "villages: {message}\n" }
+}
+
+pub fn unlisted_gap_refusal(corner: Str, kind: Str) -> CommandResult {
+  complains(
+    1,
+    "the later grid leaves out the cell at {corner}, which the earlier grid marks as \"{kind}\". "
+      + "List it, with a blank gap if the gap is gone",
+  )
+}
+
+pub fn off_grid_refusal(year: Str, village: Str) -> CommandResult {
+  complains(
+    1,
+    "{year}/boundaries.geojson: village {village} lies on no listed cell. "
+      + "Check its boundary, or list one of its cells if it's really empty",
+  )
 }
