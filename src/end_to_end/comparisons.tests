@@ -1,7 +1,7 @@
 // The causes that `compare` reports, and the years that it refuses.
 import server/scenarios
 import ../cut_years { with_stray_boundary }
-import ../drafts { drawn }
+import ../drafts { Draft, drawn }
 import ../riverside { banks, market_town, river, with_reed_marsh }
 import ../sample
 import ../shapes { across, polygon, rectangle }
@@ -32,6 +32,27 @@ test "by area, compare tells growth from shares that moved and land that was gai
     id,name,earlier_label,later_label,causes,earlier_residents,by_growth,by_boundaries,later_residents
     1,Market Town,urban,urban,,1160,62,38,1260
     2,Eastbank,fringe,urban,boundaries: fringe > urban,140,24,162,326
+    """)
+}
+
+test "by area, a cell whose halves change hands keeps its share, so its new residents are growth" {
+  town = drawn(1, "Market Town", 5, across(0, 100))
+  earlier = Draft {
+    cut_cells: :area,
+    rows: ["0,0,1500,90,", "100,0,0,60,"],
+    villages: [town, drawn(2, "Eastbank", 20, rectangle(100, 0, 200, 50))],
+  }
+
+  later = Draft {
+    cut_cells: :area,
+    rows: ["0,0,1500,90,", "100,0,100,60,"],
+    villages: [town, drawn(2, "Eastbank", 20, rectangle(100, 50, 200, 100))],
+  }
+
+  expect run_on_both(earlier, later, "compare earlier later") == prints("""
+    id,name,earlier_label,later_label,causes,earlier_residents,by_growth,by_boundaries,later_residents
+    1,Market Town,urban,urban,,1500,0,0,1500
+    2,Eastbank,rural,urban,growth: rural > urban,0,100,0,100
     """)
 }
 
