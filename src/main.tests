@@ -49,11 +49,14 @@ test "explain shows the measures and the chain" {
       (500600, 3400100)  Eastbank (102)
       (500800, 3400100)  Willow Ford (103)  across 100 m of railway
     """)
+}
+
+test "explain refuses an id that no village has" {
   expect run_on_sample("explain 2025 999") == complains(1, "there's no village 999")
 }
 
 // The writer quotes a row that has a minus sign, as part of keeping formulas out of spreadsheets.
-test "compare gives the causes for each village, or for each class" {
+test "compare gives the causes for each village" {
   expect run_on_sample("compare 2025 2026") == prints("""
     id,name,earlier_label,later_label,causes,earlier_residents,by_growth,by_boundaries,later_residents
     101,Market Town,urban,urban,,1860,0,0,1860
@@ -64,6 +67,9 @@ test "compare gives the causes for each village, or for each class" {
     106,Kiln Works,urban,urban,,750,0,0,750
     "107","Reed Marsh","rural","none","boundaries: rural > none","20","0","-20","0"
     """)
+}
+
+test "compare --totals gives the causes for each class" {
   expect run_on_sample("compare 2025 2026 --totals") == prints("""
     label,earlier_residents,by_growth,by_boundaries,by_work,by_thresholds,later_residents
     "urban","2810","280","-100","100","0","3090"
@@ -78,15 +84,21 @@ test "a name can't run as a formula in a spreadsheet" {
   expect run_in([("2025", year)], "classify 2025").stdout.contains(`"102","'=A1","urban"`)
 }
 
-test "bad input exits with 1, and a missing file with 2" {
+test "a missing file exits with 2" {
   expect run_on_sample("classify 1999")
     == complains(2, "1999/settings.json: no such file or folder")
+}
 
+test "a year that can't be classified exits with 1" {
   var year = sample.texts()
   year.grid.add("0,0,1,0,\n")
   expect run_in([("2025", year)], "totals 2025")
     == complains(1, "2025: the cell at (0, 0) has residents, but is outside every village")
+}
 
+test "a mistake in a file exits with 1, and is named before a resident in no village" {
+  var year = sample.texts()
+  year.grid.add("0,0,1,0,\n")
   year.farm_shares = "id,farm_percent\n"
   expect run_in([("2025", year)], "totals 2025")
     == complains(1, "2025/farm_shares.csv: village 101 is missing")

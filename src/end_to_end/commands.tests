@@ -1,4 +1,5 @@
-// Runs the real main on a simulated machine, which is new for each command.
+// Runs the real main on a simulated machine. A thorough run damages the input of only a test's
+// first machine, so call these once in a test, and vary it with `each`.
 import server/scenarios { CommandResult, run_command, write_file }
 import ../drafts { Draft }
 import ../input { Texts }

@@ -1,6 +1,6 @@
 // The causes that `compare` reports, and the years that it refuses.
 import server/scenarios
-import ../cut_years { with_stray_boundary }
+import ../cut_years { with_diagonal, with_stray_boundary }
 import ../drafts { Draft, drawn }
 import ../riverside { banks, market_town, river, with_reed_marsh }
 import ../sample
@@ -74,28 +74,30 @@ test "a village may lie on no cell in a comparison's inner steps" {
 }
 
 test "compare refuses years whose cut_cells differ" {
-  earlier = cut_years.with_diagonal(none)
-  var later = cut_years.with_diagonal(:area)
-  expect run_on_both(earlier, later, "compare earlier later")
+  expect run_on_both(with_diagonal(none), with_diagonal(:area), "compare earlier later")
     == complains(1, `cut_cells is "midpoint" in the earlier year, but "area" in the later one`)
+}
 
-  later = cut_years.with_diagonal(:midpoint)
+test "compare takes a setting that is left out for its default" {
+  (earlier, later) = each(
+    (with_diagonal(none), with_diagonal(:midpoint)),
+    (with_stray_boundary(:area), with_stray_boundary(:area, 96, 1100).with_least_share("0.0")),
+  )
   expect run_on_both(earlier, later, "compare earlier later").exit_code == 0
 }
 
 test "compare refuses years whose least_share_percent differ" {
-  var earlier = with_stray_boundary(:area)
-  var later = with_stray_boundary(:area, 96, 1100).with_least_share("0.0")
-  expect run_on_both(earlier, later, "compare earlier later").exit_code == 0
+  later = with_stray_boundary(:area, 96, 1100).with_least_share("5")
+  expect run_on_both(with_stray_boundary(:area), later, "compare earlier later")
+    == complains(1, "least_share_percent is 0 in the earlier year, but 5 in the later one")
+}
 
-  later = later.with_least_share("5")
-  refusal = "least_share_percent is 0 in the earlier year, but 5 in the later one"
-  expect run_on_both(earlier, later, "compare earlier later") == complains(1, refusal)
-
-  earlier = with_stray_boundary(none)
-  expect run_on_both(earlier, later, "compare earlier later") == complains(
+test "compare names both settings if both differ" {
+  later = with_stray_boundary(:area, 96, 1100).with_least_share("5")
+  expect run_on_both(with_stray_boundary(none), later, "compare earlier later") == complains(
     1,
-    `cut_cells is "midpoint" in the earlier year, but "area" in the later one, and ` + refusal,
+    `cut_cells is "midpoint" in the earlier year, but "area" in the later one, and `
+      + "least_share_percent is 0 in the earlier year, but 5 in the later one",
   )
 }
 
@@ -107,15 +109,17 @@ test "compare refuses years whose cells differ" {
     == complains(1, "the two grids' cells differ in size, or don't line up")
 }
 
-test "compare refuses a renamed gap, until the earlier settings name it too" {
-  var earlier = riverside.year()
-  var later = riverside.year("0,0,canal", [("canal", 200)])
+test "compare refuses a renamed gap that only the later settings name" {
+  earlier = riverside.year()
+  later = riverside.year("0,0,canal", [("canal", 200)])
   expect run_on_both(earlier, later, "compare earlier later{each("", " --totals")}") == complains(
     1,
     `the later grid uses the gap "canal", which only the later settings name. `
       + "Add it to gap_meters in the earlier settings, with 0 if it wasn't permitted then",
   )
+}
 
+test "compare accepts a renamed gap once the earlier settings name it too" {
   // The later grid has no railway, so the earlier settings needn't name that.
   earlier = riverside.year(gap_meters: [("river", 200), ("canal", 200)])
   later = riverside.year("0,0,canal", [("canal", 200), ("railway", 100)])

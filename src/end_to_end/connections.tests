@@ -22,9 +22,12 @@ test "a grid in which no cells touch is accepted, if no larger size fits it" {
   expect run_on(year, "classify year") == eastbank_is("rural,not_connected,150,0,20")
 }
 
-test "a forbidden motorway isn't crossed, however paved, unless someone lives on it" {
+test "a forbidden motorway isn't crossed, however paved" {
   expect run_on(riverside.year("0,80,motorway", [("motorway", 0)]), "classify year")
     == eastbank_is("rural,not_connected,150,0,20")
+}
+
+test "one resident opens a way over a forbidden motorway" {
   expect run_on(riverside.year("1,80,motorway", [("motorway", 0)]), "classify year")
     == eastbank_is("urban,connected,151,151,20")
 }
@@ -52,12 +55,11 @@ test "at a built_up_percent of 0, bare land connects nobody, listed or not" {
   year.thresholds.built_up_percent = 0
   year.rows.extend(["0,100,10,0,", "0,200,0,0.5,", "0,300,30,0,"])
   year.villages.push(drawn(3, "Northfield", 20, rectangle(0, 100, 200, 400)))
-  for rows in [year.rows, year.rows.filter(row => row != "200,0,0,0,")] {
-    expect run_on(Draft { ..year, rows }, "classify year") == prints("""
-      id,name,label,reason,residents,connected,farm_percent
-      1,Town,urban,connected,2000,2000,5
-      2,Eastbank,rural,not_connected,150,0,20
-      3,Northfield,urban,connected,40,40,20
-      """)
-  }
+  if each(true, false) { year.rows.retain(row => row != "200,0,0,0,") }
+  expect run_on(year, "classify year") == prints("""
+    id,name,label,reason,residents,connected,farm_percent
+    1,Town,urban,connected,2000,2000,5
+    2,Eastbank,rural,not_connected,150,0,20
+    3,Northfield,urban,connected,40,40,20
+    """)
 }

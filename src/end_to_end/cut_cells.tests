@@ -108,18 +108,22 @@ test "cuts shows a village that gets a cell by its midpoint, with no share" {
     """)
 }
 
-test "cuts refuses just what classify refuses" {
-  var year = cut_years.with_wide_overlap()
-  expect run_on(year, "cuts year")
+test "by area, cuts refuses a wide overlap too" {
+  expect run_on(cut_years.with_wide_overlap(), "cuts year")
     == complains(1, "year: villages 1 and 2 both cover the cell at (700, 0)")
+}
 
+test "by midpoint, cuts lists a wide overlap that holds no cell's midpoint" {
+  var year = cut_years.with_wide_overlap()
   year.cut_cells = :midpoint
   expect run_on(year, "cuts year") == prints("""
     x,y,population,id,name,area_percent,residents
     700,0,1000,1,Market Town,31,0
     700,0,1000,2,Eastbank,80,1000
     """)
+}
 
+test "cuts refuses residents who are in no village" {
   expect run_on(Draft { ..cut_years.with_mill_yard(), cut_cells: :midpoint }, "cuts year")
     == complains(1, "year: the cell at (300, 0) has residents, but is outside every village")
 }

@@ -1,23 +1,31 @@
 // The shares that `least_share_percent` leaves with no residents.
-import server/scenarios
+import server/scenarios { run_command }
 import ../cut_years { with_stray_boundary }
-import ../drafts { drawn }
+import ../drafts { Draft, drawn }
 import ../shapes { across, rectangle }
-import ./commands { complains, prints, run_on, run_on_both }
+import ./commands { complains, on_machine, prints, run_on, run_on_both }
 
 with scenarios
 
-test "a sliver of a town's cell doesn't make an empty village urban" {
-  year = cut_years.year(
+// Reed Marsh has no houses, and strays into Market Town's cell by 2%.
+fn with_stray_marsh() -> Draft {
+  cut_years.year(
     :area,
     ["0,0,1000,90,", "100,0,0,0,"],
     [drawn(1, "Market Town", 5, across(0, 98)), drawn(2, "Reed Marsh", 20, across(98, 200))],
   )
-  expect run_on(year.with_least_share("5"), "classify year") == prints("""
+}
+
+test "a sliver of a town's cell doesn't make an empty village urban" {
+  expect run_on(with_stray_marsh().with_least_share("5"), "classify year") == prints("""
     id,name,label,reason,residents,connected,farm_percent
     1,Market Town,urban,connected,1000,1000,5
     2,Reed Marsh,rural,no_residents,0,0,20
     """)
+}
+
+test "with least_share_percent at 0 or left out, no share is a sliver" {
+  year = with_stray_marsh()
   expect run_on(each(year, year.with_least_share("0")), "classify year") == prints("""
     id,name,label,reason,residents,connected,farm_percent
     1,Market Town,urban,connected,980,980,5
@@ -84,15 +92,17 @@ test "a cell's largest share is never a sliver, and nor is one that ties with it
     ["0,0,1500,90,", "100,0,200,60,", "0,100,101,60,"],
     [town, marsh, drawn(3, "Eastbank", 20, rectangle(10, 100, 20, 200))],
   ).with_least_share("25")
-  expect run_on(year, "cuts year") == prints("""
-    x,y,population,id,name,area_percent,residents
-    100,0,200,1,Market Town,20,200
-    100,0,200,2,Reed Marsh,2,0
-    0,100,101,1,Market Town,10,51
-    0,100,101,2,Reed Marsh,3,0
-    0,100,101,3,Eastbank,10,50
-    """)
-  expect run_on(year, "classify year").stdout.contains("2,Reed Marsh,rural,no_residents,0,0,20")
+  on_machine([("year", year.texts())], () => {
+    expect run_command("cuts year") == prints("""
+      x,y,population,id,name,area_percent,residents
+      100,0,200,1,Market Town,20,200
+      100,0,200,2,Reed Marsh,2,0
+      0,100,101,1,Market Town,10,51
+      0,100,101,2,Reed Marsh,3,0
+      0,100,101,3,Eastbank,10,50
+      """)
+    expect run_command("classify year").stdout.contains("2,Reed Marsh,rural,no_residents,0,0,20")
+  })
 }
 
 test "slivers count toward an overlap" {

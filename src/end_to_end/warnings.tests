@@ -1,6 +1,6 @@
 // The input that looks like a slip, and is accepted with a warning.
 import random { Rng }
-import server/scenarios { CommandResult }
+import server/scenarios { CommandResult, run_command }
 import ../census
 import ../changes
 import ../drafts { Draft, drawn }
@@ -11,7 +11,7 @@ import ../shapes { rectangle }
 import ../tables
 import ../thresholds { Thresholds }
 import ../units { Percent }
-import ./commands { complains, prints, run_on, run_on_both, unlisted_gap_refusal }
+import ./commands { complains, on_machine, prints, run_on, run_on_both, unlisted_gap_refusal }
 
 with scenarios
 
@@ -124,9 +124,11 @@ test "a warning is one line, even if its kind of gap has a line break" {
 test "a command that is refused prints no warning" {
   earlier = market_town(banks + river).with_farm_shares([0.05, 0.42])
   later = market_town(banks).with_farm_shares([0.05, 0.42])
-  expect run_on_both(earlier, later, "explain earlier 3") == complains(1, "there's no village 3")
-  expect run_on_both(earlier, later, "compare earlier later")
-    == unlisted_gap_refusal("(200, 0)", "river")
+  (command, refusal) = each(
+    ("explain earlier 3", complains(1, "there's no village 3")),
+    ("compare earlier later", unlisted_gap_refusal("(200, 0)", "river")),
+  )
+  expect run_on_both(earlier, later, command) == refusal
 }
 
 test "every command warns of just its years' slips, and prints the same table" (seed: u64) {
@@ -136,14 +138,16 @@ test "every command warns of just its years' slips, and prints the same table" (
   earlier = census.classify(input.parse(earlier_draft.texts()))
   later = census.classify(input.parse(later_draft.texts()))
   histories = changes.compare(earlier, later)
-  for (command, stdout, stderr) in [
-    ("classify earlier", tables.village_labels(earlier), first),
-    ("totals later", tables.class_totals(later), second),
-    ("explain earlier 2", explanation.explain(earlier, 1), first),
-    ("cuts later", tables.cut_cells(later), second),
-    ("compare earlier later", tables.village_changes(histories), first + second),
-    ("compare earlier later --totals", tables.class_changes(histories), first + second),
-  ] {
-    expect run_on_both(earlier_draft, later_draft, command) == CommandResult { stdout, stderr }
-  }
+  on_machine([("earlier", earlier_draft.texts()), ("later", later_draft.texts())], () => {
+    for (command, stdout, stderr) in [
+      ("classify earlier", tables.village_labels(earlier), first),
+      ("totals later", tables.class_totals(later), second),
+      ("explain earlier 2", explanation.explain(earlier, 1), first),
+      ("cuts later", tables.cut_cells(later), second),
+      ("compare earlier later", tables.village_changes(histories), first + second),
+      ("compare earlier later --totals", tables.class_changes(histories), first + second),
+    ] {
+      expect run_command(command) == CommandResult { stdout, stderr }
+    }
+  })
 }
