@@ -9,6 +9,7 @@ import ./src/cuts as cut_list
 import ./src/division
 import ./src/explanation
 import ./src/grid
+import ./src/history
 import ./src/input
 import ./src/labels
 import ./src/links
@@ -57,9 +58,9 @@ pub type Link = links.Link
 pub type Direction = links.Direction
 
 // The changes between two years.
-pub type History = changes.History
-pub type Standing = changes.Standing
-pub type Cause = changes.Cause
+pub type History = history.History
+pub type Standing = history.Standing
+pub type Cause = history.Cause
 
 // Why input is refused.
 pub type InputError = input.InputError

@@ -65,24 +65,6 @@ pub fn growth_is_what_it_would_be_alone(earlier: Survey, later: Survey) -> Proof
   proof_only(every history in histories { history.after(:growth) == standing(alone, history.id) })
 }
 
-// Whether the township gained and gave up none of the cells that either year lists.
-spec fn has_same_land(earlier: Census, later: Census) -> Bool {
-  cover_alike(earlier.villages.all, later.villages.all, earlier.settlements.grid)
-    and cover_alike(earlier.villages.all, later.villages.all, later.settlements.grid)
-}
-
-pub spec fn cover_alike(a: [Village], b: [Village], grid: Grid) -> Bool {
-  every at in 0..grid.cells.size { not changes_hands(a, b, grid, at) }
-}
-
-// Whether the township has a share of the cell in just one of the years, or its shares differ by
-// more than 10% of the cell. By midpoint, that's when the cell is inside in just one of the years.
-pub spec fn changes_hands(a: [Village], b: [Village], grid: Grid, at: Int) -> Bool {
-  before = villages.township_share(a, grid, at)
-  after = villages.township_share(b, grid, at)
-  (before == 0) != (after == 0) or (after - before).abs() * 100 > 10 * (100 * 100)
-}
-
 // Whether the earlier grid's cell `at` is a gap that the later grid leaves out, though the township
 // doesn't give it up.
 spec fn is_lost_gap(earlier: Census, later: Census, at: Int) -> Bool {
@@ -94,41 +76,6 @@ spec fn is_lost_gap(earlier: Census, later: Census, at: Int) -> Bool {
   cell.gap is not none
     and not is_given_up
     and not any listed in later.settlements.grid.cells { listed.corner == cell.corner }
-}
-
-spec fn has_no_growth(earlier: Census, later: Census) -> Bool {
-  differ_only_by_transfers(
-    earlier.settlements.grid, later.settlements.grid, earlier.villages.all, later.villages.all,
-  )
-}
-
-// Whether the two grids are the same, apart from the residents of land that changes hands.
-pub spec fn differ_only_by_transfers(
-  before: Grid,
-  after: Grid,
-  a: [Village],
-  b: [Village],
-) -> Bool {
-  before.cells.size == after.cells.size and every at, cell in after.cells {
-    was = before.cells[at]
-    identical(was, Cell { ..cell, population: was.population })
-      and (was.population == cell.population or changes_hands(a, b, after, at))
-  }
-}
-
-// If both years list the later grid's cell `at`, whether `cells` has it as it's later built. Its
-// residents are the later ones, unless it changes hands.
-spec fn has_growth_at(cells: [Cell], earlier: Census, later: Census, at: Int) -> Bool {
-  opaque
-
-  after = later.settlements.grid
-  cell = after.cells.get(at) else return true
-  is_transferred = changes_hands(earlier.villages.all, later.villages.all, after, at)
-  every was in earlier.settlements.grid.cells {
-    if was.corner == cell.corner {
-      cells.has(if is_transferred { Cell { ..cell, population: was.population } } else { cell })
-    }
-  }
 }
 
 proof fn same_drawing_covers_alike(a: [Village], b: [Village], grid: Grid) {

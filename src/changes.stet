@@ -5,42 +5,12 @@ part attribution
 import ./census { Census, Survey }
 import ./division { Part, Unclaimed }
 import ./grid { Cell, Grid }
-import ./labels { Label }
-import ./shares { Squares }
+import ./growth { differ_only_by_transfers, grown_grid, has_no_growth, has_same_land }
+import ./history { History, Standing }
+import ./labels
+import ./transfers { changes_hands, cover_alike, transfers }
 import ./units { Position }
 import ./villages { Village, VillageError, Villages }
-
-// The causes, in the order in which they're brought in. Growth is any change in the grid, and
-// comes first so that it's measured on the earlier boundaries. The farm shares describe the later
-// boundaries, so they follow those.
-pub type Cause = growth | boundaries | work | thresholds
-
-pub data Standing { label: Label, residents: Size }
-
-// A village's standing in the earlier year, and then after each cause. It's none while the village
-// doesn't exist.
-pub data History { id: Text, name: Text, stages: [Standing?; 5] }
-
-pub fn History.earlier(self) -> Standing? { @stages[0] }
-pub fn History.later(self) -> Standing? { @stages[4] }
-pub fn History.before(self, cause: Cause) -> Standing? { @stages[Int(cause)] }
-pub fn History.after(self, cause: Cause) -> Standing? { @stages[Int(cause) + 1] }
-
-// Returns the causes that moved the label. A later one may have moved it back.
-pub fn History.causes(self) -> List<Cause> {
-  Cause.all.filter(cause => @before(cause)?.label != @after(cause)?.label)
-}
-
-pub fn History.residents_gained(self, cause: Cause) -> Int {
-  (@after(cause)?.residents else 0) - (@before(cause)?.residents else 0)
-}
-
-// Returns the residents of one class at one stage, such as `history => history.after(:growth)`.
-pub fn class_residents(histories: [History], label: Label, stage: fn(History) -> Standing?) -> Int {
-  histories.sum(history => {
-    if stage(history) is some(found) and found.label == label { Int(found.residents) } else { 0 }
-  })
-}
 
 // `different_cells` covers `cut_cells`, `least_share_percent` and a gap that's left out too, since
 // a new case would break a caller's `match`. `explain_refusal` says which it was.
@@ -172,76 +142,6 @@ fn first_lost_gap(earlier: Census, later: Census) -> (Position, Text)? {
 
 fn is_unlisted_gap(cell: Cell, other: Grid) -> Bool {
   cell.gap is not none and other.find(cell.corner.x, cell.corner.y) is none
-}
-
-type Transfer = gained | given_up
-
-// Returns what became of each cell, given the township's share of it in each year.
-fn transfers(before: [Squares], after: [Squares]) -> List<Transfer?> {
-  List.filled_by(before.size, at => transfer(before[at], after[at]))
-}
-
-// A small shift of the township's edge is taken to have moved no homes.
-fn transfer(before: Squares, after: Squares) -> Transfer? {
-  if before == after { return none }
-  if before > 0 and after > 0 and (after - before).abs() <= shares.tolerance { return none }
-  if after > before { :gained } else { :given_up }
-}
-
-// Returns the later land, as a survey on the earlier boundaries would have found it. That's the
-// later grid, except on land that the township gained or gave up. A survey counts nobody outside
-// the township, so there the residents stay as they were, or those who were handed to another
-// township would seem to have moved away. A survey needn't list land outside the township either,
-// and if it didn't, nothing is known to have changed there. By area, such a cell is taken to be
-// outside in the year of the township's smaller share.
-fn grown_grid(earlier: Census, later: Census) -> Grid {
-  proved require earlier.settlements.grid.cell_size == later.settlements.grid.cell_size
-  proved require earlier.settlements.grid.cut_cells == later.settlements.grid.cut_cells
-  proved require earlier.settlements.grid.least_share_percent
-    == later.settlements.grid.least_share_percent
-  claim if has_no_growth(earlier, later) { identical(result, earlier.settlements.grid) }
-  claim if has_same_land(earlier, later) { identical(result, later.settlements.grid) }
-  claim every at in 0..later.settlements.grid.cells.size {
-    has_growth_at(result.cells, earlier, later, at)
-  }
-
-  before = earlier.settlements.grid
-  after = later.settlements.grid
-  var cells = List<Cell>()
-  later_land = transfers(earlier.villages.township_shares(after), later.township_shares())
-  for at, cell in after.cells {
-    invariant if has_no_growth(earlier, later) { identical(cells, before.cells[..at]) }
-    invariant if has_same_land(earlier, later) { identical(cells, after.cells[..at]) }
-    invariant every done in 0..at { has_growth_at(cells, earlier, later, done) }
-
-    if later_land[at] is none {
-      cells.push(cell)
-    } else if before.find(cell.corner.x, cell.corner.y) is some(same) {
-      cells.push(Cell { ..cell, population: before.cells[same].population })
-    } else if later_land[at] == :given_up {
-      cells.push(Cell { ..cell, population: 0 })
-    }
-  }
-
-  earlier_land = transfers(earlier.township_shares(), later.villages.township_shares(before))
-  for at, cell in before.cells {
-    invariant if has_no_growth(earlier, later) { identical(cells, before.cells) }
-    invariant if has_same_land(earlier, later) { identical(cells, after.cells) }
-    invariant every done in 0..after.cells.size { has_growth_at(cells, earlier, later, done) }
-
-    moved = earlier_land[at] else continue
-    if after.find(cell.corner.x, cell.corner.y) is not none { continue }
-    if moved is :given_up {
-      cells.push(cell)
-    } else if cell.population > 0 {
-      // Gained land that's no longer listed was cleared, but its residents go with the boundaries.
-      cells.push(Cell { corner: cell.corner, population: cell.population, built_up: 0 })
-    }
-  }
-
-  Grid.new(before.cell_size, cells, before.cut_cells, before.least_share_percent) catch _ {
-    panic("the grids line up, and each place is taken from only one of them")
-  }
 }
 
 // The earlier boundaries may overlap on a cell that only the later grid lists.

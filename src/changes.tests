@@ -1,5 +1,7 @@
 import random { Rng }
 import ./grid { CutCells, LeastShare }
+import ./history { Cause }
+import ./labels { Label }
 import ./maps { random_map }
 import ./model
 import ./sketches { band, sketch_cells, strip, survey, survey_by_area }

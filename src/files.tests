@@ -1,7 +1,7 @@
 // Writes random townships as the four files, in a random order, and checks what is reported.
 import random { Rng }
 import ./census { Census, Survey }
-import ./changes { Cause }
+import ./changes
 import ./drafts
 import ./explanation
 import ./grid { CutCells, LeastShare }

@@ -1,8 +1,8 @@
 // The census tables, as CSV.
 import csv
 import ./census { Census }
-import ./changes { Cause, History, Standing }
 import ./cuts
+import ./history { Cause, History, Standing, class_residents }
 import ./labels { Label }
 
 fn table_with(header: [Text]) -> csv.Writer {
@@ -105,11 +105,11 @@ pub fn class_changes(histories: [History]) -> Text {
   by_cause = Cause.all.map(cause => "by_{cause.name}")
   var writer = table_with(["label", "earlier_residents"] + by_cause + ["later_residents"])
   for label in Label.all {
-    earlier = changes.class_residents(histories, label, history => history.earlier())
-    later = changes.class_residents(histories, label, history => history.later())
+    earlier = class_residents(histories, label, history => history.earlier())
+    later = class_residents(histories, label, history => history.later())
     gains = Cause.all.map(cause => {
-      before = changes.class_residents(histories, label, history => history.before(cause))
-      after = changes.class_residents(histories, label, history => history.after(cause))
+      before = class_residents(histories, label, history => history.before(cause))
+      after = class_residents(histories, label, history => history.after(cause))
       "{after - before}"
     })
 
