@@ -72,7 +72,7 @@ spec fn is_lost_gap(earlier: Census, later: Census, at: Int) -> Bool {
   cell = before.cells.get(at) else return false
   (a, b) = (earlier.villages.all, later.villages.all)
   is_given_up = changes_hands(a, b, before, at)
-    and villages.township_share(b, before, at) < villages.township_share(a, before, at)
+    and transfers.township_share(b, before, at) < transfers.township_share(a, before, at)
   cell.gap is not none
     and not is_given_up
     and not any listed in later.settlements.grid.cells { listed.corner == cell.corner }

@@ -3,7 +3,6 @@ import ./division { Division, Part, everyone }
 import ./grid { Grid }
 import ./labels { Headcount, Label, Reason }
 import ./settlements { Chain, Settlements }
-import ./shares { Squares }
 import ./thresholds { Thresholds }
 import ./villages { Villages }
 
@@ -105,19 +104,6 @@ fn Tally.add(edit self, grown: Settlements, part: Part) {
   @count.connected += part.residents
   if @nearest is some(best) and grown.distance(best) is some(least) and least <= distance { return }
   @nearest = part.cell
-}
-
-// Returns the township's share of each cell of its own grid. By midpoint, the owners already say.
-internal fn Census.township_shares(self) -> List<Squares> {
-  claim result.size == @settlements.grid.cells.size
-  claim every at, share in result {
-    share == villages.township_share(@villages.all, @settlements.grid, at)
-  }
-
-  match @settlements.grid.cut_cells {
-    :midpoint => @owners.map(owner => if owner is none { 0 } else { shares.whole_cell })
-    :area => @villages.township_shares(@settlements.grid)
-  }
 }
 
 pub fn Census.count(self, village: Size) -> Headcount {

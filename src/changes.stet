@@ -8,7 +8,7 @@ import ./grid { Cell, Grid }
 import ./growth { differ_only_by_transfers, grown_grid, has_no_growth, has_same_land }
 import ./history { History, Standing }
 import ./labels
-import ./transfers { changes_hands, cover_alike, transfers }
+import ./transfers { changes_hands, cover_alike }
 import ./units { Position }
 import ./villages { Village, VillageError, Villages }
 
@@ -130,7 +130,7 @@ fn first_lost_gap(earlier: Census, later: Census) -> (Position, Text)? {
   // Measuring the township is slow, and most years leave no gap out.
   if not before.cells.any(cell => is_unlisted_gap(cell, after)) { return none }
 
-  land = transfers(earlier.township_shares(), later.villages.township_shares(before))
+  land = transfers.of_earlier_cells(earlier, later)
   for at, cell in before.cells {
     if cell.gap is some(kind) and is_unlisted_gap(cell, after) and land[at] != :given_up {
       return (cell.corner, kind)

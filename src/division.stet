@@ -103,13 +103,13 @@ pub fn divide(township: Villages, grid: Grid) -> Division {
   }
 
   claim if succeeds and grid.cut_cells is :area {
-    township.shares(grid, shares.tolerance) returns held
+    township.shares(grid, shares.allowed_overlap) returns held
       and follow_shares(result.parts, grid.cells, held, grid.least_share_percent)
   }
 
   match grid.cut_cells {
     :midpoint => by_midpoint(grid, township.owners(grid))
-    :area => by_area(grid, township.shares(grid, shares.tolerance))
+    :area => by_area(grid, township.shares(grid, shares.allowed_overlap))
   }
 }
 

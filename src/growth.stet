@@ -1,7 +1,7 @@
 // Makes the grid on which a comparison measures growth.
 import ./census { Census }
 import ./grid { Cell, Grid }
-import ./transfers { changes_hands, cover_alike, transfers }
+import ./transfers { changes_hands, cover_alike }
 import ./villages { Village }
 
 // Returns the later land, as a survey on the earlier boundaries would have found it. That's the
@@ -24,7 +24,7 @@ pub fn grown_grid(earlier: Census, later: Census) -> Grid {
   before = earlier.settlements.grid
   after = later.settlements.grid
   var cells = List<Cell>()
-  later_land = transfers(earlier.villages.township_shares(after), later.township_shares())
+  later_land = transfers.of_later_cells(earlier, later)
   for at, cell in after.cells {
     invariant if has_no_growth(earlier, later) { identical(cells, before.cells[..at]) }
     invariant if has_same_land(earlier, later) { identical(cells, after.cells[..at]) }
@@ -39,7 +39,7 @@ pub fn grown_grid(earlier: Census, later: Census) -> Grid {
     }
   }
 
-  earlier_land = transfers(earlier.township_shares(), later.villages.township_shares(before))
+  earlier_land = transfers.of_earlier_cells(earlier, later)
   for at, cell in before.cells {
     invariant if has_no_growth(earlier, later) { identical(cells, before.cells) }
     invariant if has_same_land(earlier, later) { identical(cells, after.cells) }

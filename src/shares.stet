@@ -8,8 +8,8 @@ import ./units { Percent, SixPlaces }
 const squares_per_side = 100
 pub const whole_cell = squares_per_side * squares_per_side
 
-// An overlap, or a shift of the township's edge, passes unnoticed up to this many squares.
-pub const tolerance = whole_cell / 10
+// By area, up to this many of a cell's squares may be in several villages.
+pub const allowed_overlap = whole_cell / 10
 
 pub type Squares = Int where 0 <= it <= whole_cell
 

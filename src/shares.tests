@@ -6,7 +6,7 @@ import ./units { Position }
 
 // A row of a sketch has cells of 100 m, so a square is a meter across.
 fn measured(boundaries: [List<Polygon>], row: Str) -> List<List<(Size, Int)>> {
-  measure(boundaries, sketch([row]), tolerance)
+  measure(boundaries, sketch([row]), allowed_overlap)
     .map(shares => shares.map(share => (share.village, Int(share.squares))))
 }
 

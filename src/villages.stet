@@ -154,25 +154,3 @@ pub fn Villages.coverage(self, grid: Grid) -> List<Bool> {
 
   is_covered
 }
-
-// The township's share of a cell, by the grid's setting. By midpoint, it's all or nothing.
-pub spec fn township_share(all: [Village], grid: Grid, at: Int) -> Int {
-  match grid.cut_cells {
-    :midpoint => if covers(all, grid, at) { shares.whole_cell } else { 0 }
-    :area => squares_in_any(all, grid).get(at) else 0
-  }
-}
-
-internal fn Villages.township_shares(self, grid: Grid) -> List<Squares> {
-  claim result.size == grid.cells.size
-  claim every at, share in result { share == township_share(@all, grid, at) }
-
-  match grid.cut_cells {
-    :midpoint => @coverage(grid).map(is_covered => if is_covered { shares.whole_cell } else { 0 })
-    :area => squares_in_any(@all, grid)
-  }
-}
-
-fn squares_in_any(all: [Village], grid: Grid) -> List<Squares> {
-  shares.measure_together(all.map(village => village.boundary), grid)
-}
