@@ -5,6 +5,7 @@ pub module
 import ./src/census
 import ./src/centers
 import ./src/changes
+import ./src/comparability
 import ./src/cuts as cut_list
 import ./src/division
 import ./src/explanation
@@ -68,7 +69,7 @@ pub type File = input.File
 pub type GridError = grid.GridError
 pub type VillageError = villages.VillageError
 pub type Unclaimed = division.Unclaimed
-pub type Incomparable = changes.Incomparable
+pub type Incomparable = comparability.Incomparable
 
 // Builds a Survey from the text of one year's four files.
 pub fn parse(texts: Texts) -> Survey fails InputError { input.parse(texts) }
@@ -93,10 +94,10 @@ pub fn cuts(classified: Census) -> List<Cut> { cut_list.list(classified) }
 
 // Returns a history for each village of either year, in the order of their ids.
 pub fn compare(earlier: Census, later: Census) -> List<History> fails Incomparable {
-  changes.compare(earlier, later)
+  changes.compare(earlier, later) catch refusal { fail refusal.for_library() }
 }
 
 // Says why `compare` refused these years, and names the setting or the cell to mend.
 pub fn explain_refusal(failure: Incomparable, earlier: Census, later: Census) -> Text {
-  changes.explain_refusal(failure, earlier, later)
+  comparability.explain(failure, earlier, later)
 }

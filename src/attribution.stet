@@ -65,19 +65,6 @@ pub fn growth_is_what_it_would_be_alone(earlier: Survey, later: Survey) -> Proof
   proof_only(every history in histories { history.after(:growth) == standing(alone, history.id) })
 }
 
-// Whether the earlier grid's cell `at` is a gap that the later grid leaves out, though the township
-// doesn't give it up.
-spec fn is_lost_gap(earlier: Census, later: Census, at: Int) -> Bool {
-  before = earlier.settlements.grid
-  cell = before.cells.get(at) else return false
-  (a, b) = (earlier.villages.all, later.villages.all)
-  is_given_up = changes_hands(a, b, before, at)
-    and transfers.township_share(b, before, at) < transfers.township_share(a, before, at)
-  cell.gap is not none
-    and not is_given_up
-    and not any listed in later.settlements.grid.cells { listed.corner == cell.corner }
-}
-
 proof fn same_drawing_covers_alike(a: [Village], b: [Village], grid: Grid) {
   require are_drawn_alike(a, b)
   claim cover_alike(a, b, grid)

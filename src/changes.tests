@@ -1,4 +1,5 @@
 import random { Rng }
+import /urban_rural { Incomparable }
 import ./grid { CutCells, LeastShare }
 import ./history { Cause }
 import ./labels { Label }
@@ -12,7 +13,7 @@ import ./units { Percent }
 import ./villages { Village }
 
 fn compared(earlier: Survey, later: Survey) -> List<History> {
-  compare(census.classify(earlier), census.classify(later))
+  urban_rural.compare(census.classify(earlier), census.classify(later))
 }
 
 // Gives each village's causes, and the residents that it gained by growth and by boundaries.
@@ -398,8 +399,9 @@ test "a comparison is refused just if it would lose a gap" (seed: u64) {
     return
   }
 
-  expect compare(first, second) fails Incomparable.different_cells
-  expect explain_refusal(:different_cells, first, second)
+  expect compare(first, second) fails Refusal.lost_gap(earlier.corner(lost), lost.gap)
+  expect urban_rural.compare(first, second) fails Incomparable.different_cells
+  expect urban_rural.explain_refusal(:different_cells, first, second)
     .contains("at {earlier.corner(lost)}, which the earlier grid marks as \"{lost.gap}\".")
 }
 

@@ -159,27 +159,6 @@ pub fn Grid.find(self, x: Int, y: Int) -> Size? {
 
 pub fn Grid.population(self) -> Int { @cells.sum(cell => Int(cell.population)) }
 
-// Says why the two grids can't be compared, or returns none if they can.
-internal fn Grid.mismatch(self, later: Grid) -> Text? {
-  var changed = List<Text>()
-  if @cut_cells != later.cut_cells {
-    changed.push(difference("cut_cells", "\"{@cut_cells.name}\"", "\"{later.cut_cells.name}\""))
-  }
-
-  if @least_share_percent != later.least_share_percent {
-    before = @least_share_percent.text().without_trailing_zeros()
-    after = later.least_share_percent.text().without_trailing_zeros()
-    changed.push(difference("least_share_percent", "{before}", "{after}"))
-  }
-
-  if not changed.is_empty() { return changed.join(", and ") }
-  if @lines_up_with(later) { none } else { "the two grids' cells differ in size, or don't line up" }
-}
-
-fn difference(setting: Str, earlier: Str, later: Str) -> Text {
-  "{setting} is {earlier} in the earlier year, but {later} in the later one"
-}
-
 // Whether the two grids divide the land into the same cells.
 pub fn Grid.lines_up_with(self, other: Grid) -> Bool {
   if @cell_size != other.cell_size { return false }

@@ -64,10 +64,7 @@ fn explain(classified: Census, id: Str) -> Text {
 }
 
 fn compare(earlier: Census, later: Census, options: Compare) -> Text {
-  histories = changes.compare(earlier, later) catch e {
-    fail Failure.refused(changes.explain_refusal(e, earlier, later))
-  }
-
+  histories = changes.compare(earlier, later) catch e { fail Failure.refused("{e}") }
   if options.totals { tables.class_changes(histories) } else { tables.village_changes(histories) }
 }
 
