@@ -20,6 +20,7 @@ import ./src/thresholds
 import ./src/units
 import ./src/villages
 import ./src/warnings as warning_list
+import ./src/years
 
 // A survey, and its parts.
 pub type Survey = census.Survey
@@ -72,7 +73,7 @@ pub type Unclaimed = division.Unclaimed
 pub type Incomparable = comparability.Incomparable
 
 // Builds a Survey from the text of one year's four files.
-pub fn parse(texts: Texts) -> Survey fails InputError { input.parse(texts) }
+pub fn parse(texts: Texts) -> Survey fails InputError { years.decode_then_check(texts) }
 
 // Labels every village. The result's methods take a village's index in `villages.all`.
 pub fn classify(take survey: Survey) -> Census fails Unclaimed | VillageError {

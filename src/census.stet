@@ -84,6 +84,15 @@ pub fn classify(take survey: Survey) -> Census {
   Census { settlements: grown, villages, owners, parts, tallies }
 }
 
+// Whether `classify` will accept the survey. It's quicker, since no settlement is grown.
+pub fn can_classify(survey: Survey) -> Bool {
+  claim if classify(survey) returns _ { result }
+  claim if classify(survey) fails _ { not result }
+
+  _ = division.divide(survey.villages, survey.grid) catch _ { return false }
+  true
+}
+
 fn count_residents(grown: Settlements, parts: [Part], village_count: Size) -> List<Tally> {
   claim result.size == village_count
     and result.sum(tally => tally.count.residents) == parts.sum(part => part.residents)

@@ -1,5 +1,6 @@
 // Writes random townships as the four files, in a random order, and checks what is reported.
 import random { Rng }
+import /urban_rural
 import ./census { Census, Survey }
 import ./changes
 import ./drafts
@@ -91,7 +92,7 @@ fn texts(survey: Survey, edit rng: Rng) -> Texts {
 
 // The township may have a village with no land, which `parse` would refuse.
 fn classify_files(township: Township, edit rng: Rng) -> Census {
-  census.classify(input.read_survey(texts(township.survey(edit rng), edit rng)))
+  census.classify(input.decode(texts(township.survey(edit rng), edit rng)))
 }
 
 // Returns all that the commands would print about two years.
@@ -127,11 +128,11 @@ test "a year's files are accepted just if every village lies on a listed cell" (
   township.plots.retain(plot => (plot.row == 0 and plot.column < 2) or rng.chance(kept))
   files = texts(township.survey(edit rng), edit rng)
   id = model.off_grid(township).first() else {
-    _ = census.classify(input.parse(files))
+    _ = census.classify(urban_rural.parse(files))
     return
   }
 
-  expect input.parse(files) fails InputError {
+  expect urban_rural.parse(files) fails InputError {
     file: :boundaries,
     message: "village {id} ({id.upper_ascii()}) lies on no listed cell. "
       + "Check its boundary, or list one of its cells if it's really empty",

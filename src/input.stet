@@ -1,8 +1,7 @@
-// Builds a Survey from the text of one year's four files.
+// Builds a Survey from the text of one year's four files. years.stet makes the remaining checks.
 import csv
 import json { Json }
 import ./census { Survey }
-import ./division
 import ./geojson { Feature }
 import ./grid { Cell, CellSize, CutCells, Grid, LeastShare }
 import ./thresholds { Thresholds }
@@ -43,30 +42,7 @@ pub spec fn is_at_true_size(land: Grid) -> Bool {
   }
 }
 
-pub fn parse(texts: Texts) -> Survey {
-  // The cells line up at their true size, whatever it is, so `cell_size` is never below that.
-  claim if succeeds { is_at_true_size(result.grid) }
-
-  survey = read_survey(texts)
-  check_on_grid(survey.villages, survey.grid) catch off_grid {
-    // The refusals of `classify` go first, so a survey that it will refuse is left to it.
-    _ = division.divide(survey.villages, survey.grid) catch _ { return survey }
-    fail off_grid
-  }
-
-  survey
-}
-
-// A village whose shape is broken would lose everyone to its neighbors, and pass for a rural one.
-internal fn check_on_grid(township: Villages, land: Grid) {
-  village = township.first_off_grid(land) else return
-  message = "village {village.id} ({village.name}) lies on no listed cell. "
-    + "Check its boundary, or list one of its cells if it's really empty"
-  fail InputError { file: :boundaries, message }
-}
-
-// This is `parse` without `check_on_grid`, for a caller that has other refusals to put before that.
-internal fn read_survey(texts: Texts) -> Survey {
+pub fn decode(texts: Texts) -> Survey {
   claim if succeeds { is_at_true_size(result.grid) }
 
   settings = in_file(:settings, () => json.decode_strict<Settings>(texts.settings))

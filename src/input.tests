@@ -1,5 +1,7 @@
 import random
+import /urban_rural { parse }
 import ./drafts { Draft }
+import ./division
 import ./riverside
 import ./sample
 import ./shapes { across, rectangle }
@@ -61,7 +63,7 @@ test "a grid is accepted just if cell_size is the largest size that fits it" (se
   largest = if corners.size < 2 { cell_size } else { fitting[fitting.size - 1] }
   rows = corners.map(((x, y)) => "{x},{y},0,0,")
   texts = Draft { ..riverside.year(), cell_size, rows }.texts()
-  survey = read_survey(texts) catch e {
+  survey = decode(texts) catch e {
     expect largest != cell_size
     expect e.message.contains(
       if largest > cell_size {

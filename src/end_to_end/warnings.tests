@@ -1,11 +1,11 @@
 // The input that looks like a slip, and is accepted with a warning.
 import random { Rng }
 import server/scenarios { CommandResult, run_command }
+import /urban_rural
 import ../census
 import ../changes
 import ../drafts { Draft, drawn }
 import ../explanation
-import ../input
 import ../riverside { banks, market_town, river }
 import ../shapes { rectangle }
 import ../tables
@@ -135,8 +135,8 @@ test "every command warns of just its years' slips, and prints the same table" (
   var rng = random.new(seed)
   (earlier_draft, first) = doubtful_year("earlier", edit rng)
   (later_draft, second) = doubtful_year("later", edit rng)
-  earlier = census.classify(input.parse(earlier_draft.texts()))
-  later = census.classify(input.parse(later_draft.texts()))
+  earlier = census.classify(urban_rural.parse(earlier_draft.texts()))
+  later = census.classify(urban_rural.parse(later_draft.texts()))
   histories = changes.compare(earlier, later)
   on_machine([("earlier", earlier_draft.texts()), ("later", later_draft.texts())], () => {
     for (command, stdout, stderr) in [
