@@ -72,7 +72,8 @@ pub type VillageError = villages.VillageError
 pub type Unclaimed = division.Unclaimed
 pub type Incomparable = comparability.Incomparable
 
-// Builds a Survey from the text of one year's four files.
+// Builds a Survey from the text of one year's four files. It refuses a village that lies on no
+// listed cell, unless `classify` will refuse the survey for another reason.
 pub fn parse(texts: Texts) -> Survey fails InputError { years.decode_then_check(texts) }
 
 // Labels every village. The result's methods take a village's index in `villages.all`.

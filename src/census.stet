@@ -14,6 +14,9 @@ type Tally { count: Headcount = Headcount {}, nearest: Size? = none }
 // `owners` has the village that each cell of the grid is named for, and `parts` says where its
 // residents are counted. `tallies` has an item for each village. The methods take a village's index
 // in `villages.all`.
+//
+// The survey's grid and thresholds are reached through `settlements`, which has to own them, since
+// its claims are about them. Keeping them here too would copy the whole grid.
 pub type Census {
   pub readonly settlements: Settlements,
   pub readonly villages: Villages,

@@ -32,6 +32,10 @@ pub GridError is Shown {
 
 // The cells are kept in rows from south to north, each from west to east, so nothing that reads a
 // Grid can depend on the order of the input. Other modules refer to a cell by its index here.
+//
+// `cut_cells` and `least_share_percent` are here, and not in Survey, since the library's callers
+// may list every field of a Survey, while `Grid.new` can give them defaults. They aren't thresholds
+// either: two years may have different thresholds, but must cut their cells alike.
 pub type Grid {
   pub readonly cell_size: CellSize,
   pub readonly cut_cells: CutCells,

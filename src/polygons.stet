@@ -1,6 +1,8 @@
-// Finds the cells whose midpoints lie in a polygon. A midpoint that is exactly on a boundary goes
-// to the polygon on its east, or on its north if the boundary runs from west to east. The
-// arithmetic is exact, so polygons that share an edge never both get a cell, or both miss one.
+// Finds where a polygon crosses a line from west to east. That gives the cells whose midpoints it
+// holds, and shares.stet uses it for the midpoints of a cell's small squares. A midpoint that is
+// exactly on a boundary goes to the polygon on its east, or on its north if the boundary runs from
+// west to east. The arithmetic is exact, so polygons that share an edge never both get a midpoint,
+// or both miss one.
 import ./grid { Grid }
 
 pub const millimeters_per_meter = 1000

@@ -188,7 +188,7 @@ fn Run.squares_in(self, column: Int) -> Int {
 }
 
 // The overlap's cell is counted from the start of the row. Its villages are those of the longest
-// disputed run there, so that a harmless sliver isn't named for another pair's mistake.
+// disputed run there, so that a harmless overlap isn't named for another pair's mistake.
 fn Row.first_overlap(self, take lines: List<List<Held>>, max_overlap: Squares) -> Overlap? {
   var disputes = List<Disputed>(), cells = List<Size>()
   for edit line in lines { add_disputes(edit line, edit disputes) }

@@ -1,4 +1,5 @@
-// The villages, and which of them each cell belongs to.
+// The villages, and what each has of the grid: the cells whose midpoints it holds, and its shares
+// of cells by area. division.stet turns either of those into residents.
 import ./grid { Grid }
 import ./polygons { Polygon }
 import ./shares { Share, Squares }
