@@ -26,7 +26,7 @@ pub fn answer_then_check<E>(
   read: fn(Path) -> Texts fails E,
   answer: fn([Year]) -> Text fails Refused,
 ) -> (Text, List<Year>) {
-  years = folders.map(folder => classify_year(folder.name, read(folder.path)))
+  years = folders.map(folder => classify_year(folder, read))
   output = answer(years)
   for year in years {
     check_on_grid(year.census.villages, year.census.settlements.grid) catch e {
@@ -37,10 +37,12 @@ pub fn answer_then_check<E>(
   (output, years)
 }
 
-fn classify_year(folder: Str, texts: Texts) -> Year {
-  survey = input.decode(texts) catch e { fail refusal(folder, e) }
-  classified = census.classify(survey) catch e { fail Refused { message: "{folder}: {e}" } }
-  Year { folder, census: classified }
+// The files are read here, so that their text is freed before the census is made.
+fn classify_year<E>(folder: Folder, read: fn(Path) -> Texts fails E) -> Year {
+  texts = read(folder.path)
+  survey = input.decode(texts) catch e { fail refusal(folder.name, e) }
+  classified = census.classify(survey) catch e { fail Refused { message: "{folder.name}: {e}" } }
+  Year { folder: folder.name, census: classified }
 }
 
 fn refusal(folder: Str, error: InputError) -> Refused {
