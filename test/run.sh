@@ -23,6 +23,9 @@ sample=$(dirname "$0")/../sample
 expect_exit 0 "$PROGRAM" classify "$sample/2025"
 expect_text out '102,Eastbank,urban,connected,200,180,18.5'
 
+# README.md shows that table.
+sed -n '/^    id,name,label,reason/,/^$/s/^    //p' "$(dirname "$0")/../README.md" | diff - out
+
 expect_exit 0 "$PROGRAM" totals "$sample/2025"
 expect_text out 'all,7,3190'
 
